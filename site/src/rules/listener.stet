@@ -1,0 +1,144 @@
+// One listener's mind. It's given each beat that they hear and nothing else, so it can't know what
+// was said before they came, or what anyone else is thinking.
+import ./person { Person }
+import ./tale { Beat, Depth, Thread, depth_of, is_answered, is_asked, is_pending }
+
+pub const most_curiosity = 10
+const first_curiosity = 4
+
+// One more question than this is too many to keep straight.
+const most_questions = 3
+
+pub type Curiosity = Int where 0 <= it <= most_curiosity
+
+// How a beat strikes someone, and what that does to their curiosity and their confusion.
+pub table Reaction | label: Str  | curiosity: Int | confusion: Int {
+  hooked           | "hooked"    | 2              | 0
+  swamped          | "swamped"   | -1             | 2
+  intrigued        | "intrigued" | 1              | 0
+  lost             | "lost"      | -1             | 1
+  caught_up        | "caught up" | 2              | -2
+  bored            | "bored"     | -3             | 0
+  thrilled         | "thrilled"  | -1             | 0
+  baffled          | "baffled"   | -1             | 2
+  restless         | "restless"  | -2             | 0
+}
+
+pub type Departure = confused | incurious | out_of_time
+
+pub type Listener {
+  pub readonly person: Person,
+  pub readonly heard: List<Beat> = [],
+  pub readonly curiosity: Curiosity = first_curiosity,
+  pub readonly confusion: Size = 0,
+  pub readonly paid: Size = 0,
+}
+  // Nobody stays longer than they can spare, or gives more than they have.
+  claim @heard.size <= @person.spare_time
+  claim @paid <= @person.trade.purse
+
+pub fn Listener.new(person: Person) -> Listener {
+  claim result.person == person and result.heard.is_empty() and result.paid == 0
+  claim result.is_present()
+
+  Listener { person }
+}
+
+pub fn Listener.cares_about(self, thread: Thread) -> Bool {
+  claim result == (@heard.has(:opening(thread)) or @heard.has(:recap(thread)))
+
+  is_asked(@heard, thread)
+}
+
+pub fn Listener.waiting_for(self) -> List<Thread> {
+  claim every thread in result { @cares_about(thread) }
+
+  Thread.all.filter(thread => is_pending(@heard, thread))
+}
+
+pub fn Listener.time_left(self) -> Int { @person.spare_time - @heard.size }
+
+// Returns why they've gone, or none if they're still here.
+pub fn Listener.departure(self) -> Departure? {
+  if @confusion >= @person.trade.patience { return :confused }
+  if @curiosity == 0 { return :incurious }
+  if @time_left() == 0 { return :out_of_time }
+  none
+}
+
+pub fn Listener.is_present(self) -> Bool {
+  claim result == (@curiosity > 0 and @confusion < @person.trade.patience and @time_left() > 0)
+
+  @departure() is none
+}
+
+pub fn Listener.reaction_to(self, beat: Beat) -> Reaction {
+  claim if beat is :answer(answer) {
+    result == if @cares_about(answer.thread) { Reaction.thrilled } else { Reaction.baffled }
+  }
+
+  match beat {
+    :opening(_) => if @waiting_for().size < most_questions { :hooked } else { :swamped }
+    :clue(clue) => if @cares_about(clue.thread) { :intrigued } else { :lost }
+    :recap(thread) => if @cares_about(thread) { :bored } else { :caught_up }
+    :answer(answer) => if @cares_about(answer.thread) { :thrilled } else { :baffled }
+    :hat => :restless
+  }
+}
+
+// Someone who has gone hears nothing, and so never comes back.
+pub fn Listener.hear(edit self, beat: Beat) {
+  claim if (old self).is_present() { @heard == old @heard + [beat] } else { self == old self }
+  claim @person == old @person and @paid == old @paid
+
+  // Only a beat about a question that they've heard, now or earlier, makes them more curious.
+  claim if @curiosity > old @curiosity { beat.thread() is some(thread) and @cares_about(thread) }
+
+  if not @is_present() { return }
+  reaction = @reaction_to(beat)
+  @heard.push(beat)
+
+  var change = reaction.curiosity
+  if change > 0 and beat.thread() == @person.fancy { change += 1 }
+
+  // With no answer to wait for, the mind wanders.
+  if @waiting_for().is_empty() { change -= 1 }
+  @curiosity = (@curiosity + change).clamp(0, most_curiosity)
+  @confusion = max(@confusion + reaction.confusion, 0)
+}
+
+// An answer is worth more to someone who heard the clues that led to it.
+table pence_for(clues_heard: Depth) -> Size {
+  0 => 1
+  1 => 3
+  2 => 6
+}
+
+fn Listener.worth_of(self, thread: Thread) -> Int {
+  if not @cares_about(thread) or not is_answered(@heard, thread) { return 0 }
+  pence_for(depth_of(@heard, thread)) * if thread == @person.fancy { 2 } else { 1 }
+}
+
+// What they'd put in the hat if it came round now.
+pub fn Listener.offer(self) -> Size {
+  claim result <= @person.trade.purse
+  claim if @paid > 0 or not @is_present() { result == 0 }
+
+  // Nobody pays unless they've had the answer to a question that they heard.
+  claim if result > 0 {
+    any thread: Thread { @cares_about(thread) and is_answered(@heard, thread) }
+  }
+
+  if @paid > 0 or not @is_present() { return 0 }
+  (Thread.all.sum(thread => @worth_of(thread)) - @confusion).clamp(0, @person.trade.purse)
+}
+
+// Returns what they gave. Someone who gives nothing hasn't paid, and may yet.
+pub fn Listener.pay(edit self) -> Size {
+  claim result == (old self).offer()
+  claim self == Listener { ..old self, paid: old @paid + result }
+
+  gift = @offer()
+  @paid += gift
+  gift
+}

@@ -1,0 +1,62 @@
+import ./helpers { answer, clue, having_heard }
+
+test "an answer thrills those who heard its question raised or recapped, and baffles the rest" {
+  reveal_love = answer(:love, 1)
+  expect having_heard([:opening(:love)]).reaction_to(reveal_love) == :thrilled
+  expect having_heard([:recap(:love)]).reaction_to(reveal_love) == :thrilled
+  expect having_heard([:opening(:crime), clue(:love, 0)]).reaction_to(reveal_love) == :baffled
+}
+
+test "a listener waits for each question that they heard, until it's answered" {
+  listener = having_heard([:opening(:gold), clue(:love, 0), :recap(:crime), :opening(:beast)])
+  expect listener.waiting_for() == [:crime, :beast, :gold]
+  expect listener.reaction_to(:opening(:ghost)) == :swamped
+  expect having_heard(listener.heard + [answer(:beast, 0)]).waiting_for() == [:crime, :gold]
+}
+
+test "a recap clears up confusion, and bores those who didn't need it" {
+  lost = having_heard([clue(:love, 0)])
+  expect (lost.curiosity, lost.confusion) == (2, 1)
+  caught_up = having_heard([clue(:love, 0), :recap(:love)])
+  expect (caught_up.curiosity, caught_up.confusion) == (4, 0)
+  expect having_heard([:opening(:love)]).curiosity == 6
+  expect having_heard([:opening(:love), :recap(:love)]).curiosity == 3
+}
+
+test "a mystery of their favorite kind hooks them harder" {
+  expect having_heard([:opening(:gold)]).curiosity == 7
+}
+
+test "each of the three reasons sends someone home" {
+  muddle: List<Beat> = [:opening(:gold), clue(:love, 0), answer(:love, 1)]
+  expect having_heard(muddle, trade: :banker).departure() == :confused
+  expect having_heard(muddle, trade: :poet).departure() is none
+  expect having_heard([:opening(:love), :recap(:love), :recap(:love)]).departure() == :incurious
+
+  gripping: List<Beat> = [:opening(:love), clue(:love, 0), clue(:love, 1), :opening(:gold)]
+  expect having_heard(gripping, trade: :banker).departure() is none
+  expect having_heard(gripping + [clue(:gold, 0)], trade: :banker).departure() == :out_of_time
+}
+
+test "an answer is worth 1p, 3p or 6p, by the clues that this listener heard" {
+  expect having_heard([:recap(:love), answer(:love, 2)]).offer() == 1
+  expect having_heard([clue(:love, 1), :recap(:love), answer(:love, 2)]).offer() == 3
+  expect having_heard([:opening(:love), clue(:love, 0), clue(:love, 1), answer(:love, 2)]).offer()
+    == 6
+}
+
+test "a favorite doubles the offer, confusion lowers it, and the purse limits it" {
+  treasure: List<Beat> = [:opening(:gold), clue(:gold, 0), clue(:gold, 1), answer(:gold, 2)]
+  expect having_heard(treasure).offer() == 12
+  expect having_heard(treasure + [answer(:love, 0)]).offer() == 10
+  expect having_heard(treasure, trade: :child).offer() == 3
+}
+
+test "someone who has paid gives no more, but someone who gave nothing may" {
+  var listener = having_heard([:opening(:love), :opening(:gold)])
+  expect listener.pay() == 0
+  listener.hear(answer(:love, 0))
+  expect listener.pay() == 1
+  listener.hear(answer(:gold, 0))
+  expect listener.pay() == 0 and listener.paid == 1
+}
