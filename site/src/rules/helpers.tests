@@ -12,7 +12,7 @@ pub fn someone(trade: Trade = :sailor) -> Person {
 }
 
 pub fn having_heard(beats: [Beat], trade: Trade = :sailor) -> Listener {
-  var listener = Listener(someone(trade))
+  var listener = Listener(someone(trade), 0)
   for beat in beats { listener.hear(beat) }
   listener
 }

@@ -28,6 +28,7 @@ pub type Departure = confused | incurious | out_of_time
 
 pub type Listener {
   pub readonly person: Person,
+  pub readonly missed: Size,  // This many beats were told before they came.
   pub readonly heard: List<Beat> = [],
   pub readonly curiosity: Curiosity = first_curiosity,
   pub readonly confusion: Size = 0,
@@ -37,11 +38,11 @@ pub type Listener {
   claim @heard.size <= @person.spare_time
   claim @paid <= @person.trade.purse
 
-pub fn Listener.new(person: Person) -> Listener {
-  claim result.person == person and result.heard.is_empty() and result.paid == 0
-  claim result.is_present()
+pub fn Listener.new(person: Person, missed: Size) -> Listener {
+  claim result.person == person and result.missed == missed
+  claim result.heard.is_empty() and result.paid == 0 and result.is_present()
 
-  Listener { person }
+  Listener { person, missed }
 }
 
 pub fn Listener.cares_about(self, thread: Thread) -> Bool {
@@ -89,7 +90,7 @@ pub fn Listener.reaction_to(self, beat: Beat) -> Reaction {
 // Someone who has gone hears nothing, and so never comes back.
 pub fn Listener.hear(edit self, beat: Beat) {
   claim if (old self).is_present() { @heard == old @heard + [beat] } else { self == old self }
-  claim @person == old @person and @paid == old @paid
+  claim @person == old @person and @missed == old @missed and @paid == old @paid
 
   // Only a beat about a question that they've heard, now or earlier, makes them more curious.
   claim if @curiosity > old @curiosity { beat.thread() is some(thread) and @cares_about(thread) }

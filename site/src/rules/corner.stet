@@ -1,0 +1,126 @@
+// The street corner: the tale so far, everyone who has stopped to hear it, and the hat.
+import ./listener { Listener }
+import ./person { Person }
+import ./tale { Beat, Move, Tale }
+
+// The lamplighter clears the street after this many beats.
+pub const most_beats = 16
+
+// It takes this many listeners to make a ring.
+pub const ring_size = 6
+
+// A listener's id is their position in the crowd, where they stay even after they've gone home.
+pub data Gift { giver: Size, pence: Size }
+
+pub type Corner {
+  pub readonly tale: Tale = Tale(),
+  pub readonly crowd: List<Listener> = [],
+  pub readonly gifts: List<Gift> = [],
+  pub readonly hat: Int = 0,
+  pub readonly is_over: Bool = false,
+}
+  claim @tale.beats.size <= most_beats
+  claim every listener in @crowd { knows_only_their_part(listener, @tale.beats) }
+  // Each person pays at most once.
+  claim every later in 0..@gifts.size {
+    every earlier in 0..later { @gifts[earlier].giver != @gifts[later].giver }
+  }
+  claim every gift in @gifts {
+    gift.giver < @crowd.size and gift.pence > 0 and @crowd[gift.giver].paid == gift.pence
+  }
+  // The hat holds exactly what was put in it, which is exactly what left people's purses.
+  claim @hat == @gifts.sum(gift => gift.pence)
+  claim @hat == @crowd.sum(listener => listener.paid)
+
+// A listener has heard each beat from when they came until they left, and no other.
+spec fn knows_only_their_part(listener: Listener, beats: [Beat]) -> Bool {
+  end = listener.missed + listener.heard.size
+  end <= beats.size
+    and listener.heard == beats[listener.missed..end]
+    and (end == beats.size or not listener.is_present())
+}
+
+pub fn Corner.new() -> Corner { Corner {} }
+
+pub fn Corner.beats_left(self) -> Int { most_beats - @tale.beats.size }
+
+// Someone who has only just stopped isn't part of the ring until they've stayed through a beat.
+pub fn Corner.ring(self) -> Int {
+  @crowd.count(listener => listener.is_present() and not listener.heard.is_empty())
+}
+
+pub fn Corner.has_ring(self) -> Bool { @ring() >= ring_size }
+
+// What the hat would gain if it went round now.
+pub fn Corner.on_offer(self) -> Int { @crowd.sum(listener => listener.offer()) }
+
+// Returns the beat that this move would add, or none if it can't be made now.
+pub fn Corner.beat_for(self, move: Move) -> Beat? {
+  if @is_over or @beats_left() == 0 { return none }
+  if move == :pass_hat and not @has_ring() { return none }
+  @tale.beat_for(move)
+}
+
+pub fn Corner.welcome(edit self, person: Person) {
+  claim self == Corner { ..old self, crowd: @crowd }
+  claim @crowd.size == old @crowd.size + 1 and @crowd[..old @crowd.size] == old @crowd
+
+  @crowd.push(Listener(person, @tale.beats.size))
+}
+
+// Makes the move, if it can be made, and returns the beat that the street heard.
+pub fn Corner.play(edit self, move: Move) -> Beat? {
+  claim result == (old self).beat_for(move)
+  claim if result is none { self == old self }
+  claim if result == :hat { old @ring() >= ring_size }
+  claim @hat == old @hat + if result == :hat { (old self).on_offer() } else { 0 }
+
+  // What becomes of each listener depends on that listener and the beat, and on nothing else.
+  claim if result is some(beat) {
+    @crowd.size == old @crowd.size
+      and every id, before in old @crowd { @crowd[id] == after_beat(before, beat) }
+  }
+
+  beat = try @beat_for(move)
+  if beat == :hat { @collect() }
+  _ = @tale.tell(move)
+  for edit listener in @crowd { listener.hear(beat) }
+  beat
+}
+
+spec fn after_beat(listener: Listener, beat: Beat) -> Listener {
+  var after = if beat == :hat { after_paying(listener) } else { listener }
+  after.hear(beat)
+  after
+}
+
+spec fn after_paying(listener: Listener) -> Listener {
+  var after = listener
+  _ = after.pay()
+  after
+}
+
+// Ends the evening. The hat goes round one last time, if there's a ring to pass it to.
+pub fn Corner.bow(edit self) {
+  claim @is_over and @tale == old @tale
+  claim if old @is_over { self == old self }
+  claim @hat
+    == old @hat
+      + if not old @is_over and old @ring() >= ring_size { (old self).on_offer() } else { 0 }
+
+  if not @is_over and @has_ring() { @collect() }
+  @is_over = true
+}
+
+fn Corner.collect(edit self) {
+  claim @tale == old @tale and @is_over == old @is_over
+  claim @hat == old @hat + (old self).on_offer()
+  claim @crowd.size == old @crowd.size
+  claim every id, before in old @crowd { @crowd[id] == after_paying(before) }
+
+  for giver in 0..@crowd.size {
+    pence = @crowd[giver].pay()
+    if pence > 0 { @gifts.push(Gift { giver, pence }) }
+    @hat += pence
+  }
+}

@@ -1,0 +1,55 @@
+import ./helpers { answer, clue, someone }
+
+fn corner_with(people: Int) -> Corner {
+  var corner = Corner()
+  for _ in 0..people { corner.welcome(someone()) }
+  corner
+}
+
+fn play_all(edit corner: Corner, moves: [Move]) {
+  for move in moves { expect corner.play(move) is not none }
+}
+
+test "each listener has heard from when they came until they left" {
+  var corner = corner_with(1)
+  play_all(edit corner, [:open(:love), :recap(:love)])
+  corner.welcome(someone())
+  play_all(edit corner, [:recap(:love), :deepen(:love), :resolve(:love)])
+  expect corner.crowd[0].heard == [:opening(:love), :recap(:love), :recap(:love)]
+  expect corner.crowd[1].heard == [:recap(:love), clue(:love, 0), answer(:love, 1)]
+}
+
+test "the hat needs six who have stayed through a beat" {
+  var corner = corner_with(5)
+  play_all(edit corner, [:open(:love)])
+  corner.welcome(someone())
+  expect corner.ring() == 5 and corner.play(:pass_hat) is none
+  play_all(edit corner, [:deepen(:love), :pass_hat])
+}
+
+test "a second hat takes only from those who haven't paid" {
+  var corner = corner_with(6)
+  play_all(edit corner, [:open(:love), :deepen(:love)])
+  corner.welcome(someone())
+  play_all(edit corner, [:open(:gold), :resolve(:love), :pass_hat])
+  expect corner.hat == 18 and corner.gifts.map(gift => gift.giver) == [0, 1, 2, 3, 4, 5]
+
+  // The latecomer gives 6p for their favorite, less 2p for the answer that baffled them.
+  play_all(edit corner, [:deepen(:gold), :resolve(:gold)])
+  corner.bow()
+  expect corner.hat == 22 and corner.gifts[6..] == [Gift { giver: 6, pence: 4 }]
+}
+
+test "a bow with no ring takes nothing, and nothing can follow a bow" {
+  var corner = corner_with(5)
+  play_all(edit corner, [:open(:love), :resolve(:love)])
+  expect corner.on_offer() == 5
+  corner.bow()
+  expect corner.hat == 0 and corner.play(:open(:gold)) is none
+}
+
+test "there are sixteen beats" {
+  var corner = corner_with(0)
+  play_all(edit corner, [Move.open(:love)] + List.filled(15, Move.recap(:love)))
+  expect corner.beats_left() == 0 and corner.play(:resolve(:love)) is none
+}
