@@ -12,10 +12,10 @@ fn play_all(edit corner: Corner, moves: [Move]) {
 
 test "each listener has heard from when they came until they left" {
   var corner = corner_with(1)
-  play_all(edit corner, [:open(:love), :recap(:love)])
+  play_all(edit corner, [:open(:love), :recap(:love), :recap(:love), :recap(:love)])
   corner.welcome(someone())
   play_all(edit corner, [:recap(:love), :deepen(:love), :resolve(:love)])
-  expect corner.crowd[0].heard == [:opening(:love), :recap(:love), :recap(:love)]
+  expect corner.crowd[0].heard == [Beat.opening(:love)] + List.filled(4, Beat.recap(:love))
   expect corner.crowd[1].heard == [:recap(:love), clue(:love, 0), answer(:love, 1)]
 }
 

@@ -4,7 +4,7 @@ import ./person { Person }
 import ./tale { Beat, Depth, Thread, depth_of, is_answered, is_asked, is_pending }
 
 pub const most_curiosity = 10
-const first_curiosity = 4
+const first_curiosity = 5
 
 // One more question than this is too many to keep straight.
 const most_questions = 3
@@ -16,11 +16,11 @@ pub table Reaction | label: Str  | curiosity: Int | confusion: Int {
   hooked           | "hooked"    | 2              | 0
   swamped          | "swamped"   | -1             | 2
   intrigued        | "intrigued" | 1              | 0
-  lost             | "lost"      | -1             | 1
+  lost             | "lost"      | 0              | 1
   caught_up        | "caught up" | 2              | -2
-  bored            | "bored"     | -3             | 0
+  bored            | "bored"     | -2             | 0
   thrilled         | "thrilled"  | -1             | 0
-  baffled          | "baffled"   | -1             | 2
+  baffled          | "baffled"   | 0              | 2
   restless         | "restless"  | -2             | 0
 }
 
@@ -103,7 +103,7 @@ pub fn Listener.hear(edit self, beat: Beat) {
   if change > 0 and beat.thread() == @person.fancy { change += 1 }
 
   // With no answer to wait for, the mind wanders.
-  if @waiting_for().is_empty() { change -= 1 }
+  if @waiting_for().is_empty() { change -= 2 }
   @curiosity = (@curiosity + change).clamp(0, most_curiosity)
   @confusion = max(@confusion + reaction.confusion, 0)
 }

@@ -16,22 +16,24 @@ test "a listener waits for each question that they heard, until it's answered" {
 
 test "a recap clears up confusion, and bores those who didn't need it" {
   lost = having_heard([clue(:love, 0)])
-  expect (lost.curiosity, lost.confusion) == (2, 1)
+  expect (lost.curiosity, lost.confusion) == (3, 1)
   caught_up = having_heard([clue(:love, 0), :recap(:love)])
-  expect (caught_up.curiosity, caught_up.confusion) == (4, 0)
-  expect having_heard([:opening(:love)]).curiosity == 6
-  expect having_heard([:opening(:love), :recap(:love)]).curiosity == 3
+  expect (caught_up.curiosity, caught_up.confusion) == (5, 0)
+  expect having_heard([:opening(:love)]).curiosity == 7
+  expect having_heard([:opening(:love), :recap(:love)]).curiosity == 5
 }
 
 test "a mystery of their favorite kind hooks them harder" {
-  expect having_heard([:opening(:gold)]).curiosity == 7
+  expect having_heard([:opening(:gold)]).curiosity == 8
 }
 
 test "each of the three reasons sends someone home" {
   muddle: List<Beat> = [:opening(:gold), clue(:love, 0), answer(:love, 1)]
   expect having_heard(muddle, trade: :banker).departure() == :confused
   expect having_heard(muddle, trade: :poet).departure() is none
-  expect having_heard([:opening(:love), :recap(:love), :recap(:love)]).departure() == :incurious
+  sated: List<Beat> = [:opening(:love), answer(:love, 0)]
+  expect having_heard(sated).departure() is none
+  expect having_heard(sated + [Beat.hat]).departure() == :incurious
 
   gripping: List<Beat> = [:opening(:love), clue(:love, 0), clue(:love, 1), :opening(:gold)]
   expect having_heard(gripping, trade: :banker).departure() is none
