@@ -1,0 +1,66 @@
+import ../rules/evening { Evening }
+import ../rules/helpers { answer, clue, having_heard }
+import ../rules/tale { Beat, Move }
+import ./saltmarrow
+
+fn story(heard: [Beat], trade: Trade = :sailor) -> List<Text> {
+  retell(saltmarrow.words, having_heard(heard, trade: trade)).map(passage => passage.text)
+}
+
+test "someone who heard it all tells it all, in their own voice" {
+  expect story([:opening(:beast), clue(:beast, 0), clue(:beast, 1), answer(:beast, 2)]) == [
+    "Every word of this is true, and I was nearly there.",
+    "Why are the crabs lining up at the town hall? Well, consider some very small slips of paper "
+      + "and a mayor who walked sideways. It's because the mayor is four hundred crabs in a long "
+      + "coat. The rest had come to relieve the day shift. He was re-elected.",
+    "And that was the end.",
+  ]
+}
+
+test "a latecomer fits the answer that they heard to the question that they heard" {
+  expect story([:opening(:crime), answer(:love, 1)])[1]
+    == "Why would a thief leave a receipt for a bell? "
+      + "As far as I could tell, it's because a seal has come courting."
+}
+
+test "a question with no answer gets a guess, or a sleepless night" {
+  expect story([clue(:ghost, 1), :recap(:gold)])[1].ends_with("I blame a pair of red boots.")
+  expect story([:recap(:gold)])[1].ends_with("I never found out, and I shan't sleep.")
+}
+
+test "pieces with no question are still passed on" {
+  expect story([clue(:love, 0), answer(:love, 1)], trade: :banker)[1..] == [
+    "It had a soaking wet chair in it, for some reason.",
+    "It turns out that a seal has come courting. I hadn't asked.",
+    "By then my head hurt, so I came away.",
+  ]
+}
+
+test "someone who heard no story says so" {
+  expect story([])[1].starts_with("Somebody on a crate")
+  expect story([:hat])[1].starts_with("It was about a hat")
+}
+
+test "a story has the words of just those beats that its listener heard" (
+  seed: Int,
+  moves: List<Move>,
+) {
+  script = saltmarrow.words
+  var evening = Evening(seed)
+  for move in [Move.open(:love), :open(:gold)] + moves { _ = evening.play(move) }
+  for listener in evening.corner.crowd {
+    text = retell(script, listener).map(passage => passage.text).join(" ")
+    for thread in Thread.all {
+      mystery = script.mystery(thread)
+      was_asked = listener.heard.has(:opening(thread)) or listener.heard.has(:recap(thread))
+      expect text.contains(mystery.question) == was_asked
+      for index, hint in mystery.hints {
+        expect text.contains(hint.scrap) == listener.heard.has(clue(thread, index))
+      }
+
+      for depth, truth in mystery.truths {
+        expect text.contains(truth.gist) == listener.heard.has(answer(thread, depth))
+      }
+    }
+  }
+}
