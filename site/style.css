@@ -45,3 +45,25 @@ h1 { margin: 0; font-size: 1.55rem; font-style: italic; font-weight: 600; color:
 .stage { grid-area: stage; display: grid; grid-template-rows: minmax(0, 1fr) auto }
 .theater { position: relative; overflow: hidden; border-radius: 12px 12px 0 0 }
 .theater canvas { position: absolute; inset: 0; width: 100%; height: 100% }
+
+.figures { display: flex; gap: 1.5rem; margin: 0 0 0 auto }
+.figures div { display: flex; align-items: baseline; gap: 0.45rem; white-space: nowrap }
+.figures dt { margin: 0; font-size: 0.8rem; color: var(--faint) }
+.figures dd { margin: 0; font: 700 1.45rem var(--font-heading) }
+.figures small { font-size: 0.95rem; font-weight: 400; color: var(--faint) }
+.figures .pressing dd { color: #ff9d7a }
+
+@media (max-width: 52rem) {
+  .game {
+    grid-template: "header" "stage" "deck" "aside" / minmax(0, 1fr);
+    gap: 0.5rem;
+    height: auto;
+    padding: 0.4rem 0.5rem 1rem;
+  }
+
+  .game > header { flex-wrap: wrap; gap: 0 0.5rem }
+  h1 { flex: 1; font-size: 1.15rem }
+  .figures { order: 1; justify-content: space-around; width: 100% }
+  .figures dd { font-size: 1.15rem }
+  .theater { aspect-ratio: 1.42 }
+}

@@ -1,8 +1,38 @@
-import ./theater { Theater }
+import widgets/dialog
+import ./game
+import ./rules/corner { ring_size }
+import ./views/caption { Caption }
+import ./views/deck { Deck }
+import ./views/theater { Theater }
 
 view Page() {
-  <main class="game dark">
-    <header><h1>"For Those Just Joining Us"</h1></header>
-    <section class="stage" aria-label="The street corner"><Theater/></section>
+  <main class="game">
+    <header>
+      <h1>"For Those Just Joining Us"</h1>
+      <Figures/>
+    </header>
+    <section class="stage" aria-label="The street corner">
+      <Theater/>
+      <Caption/>
+    </section>
+    if not game.corner.is_over { <Deck/> }
+    <dialog.ConfirmDialog/>
   </main>
+}
+
+view Figures() {
+  <dl class="figures">
+    <div class.pressing={game.corner.beats_left() <= 3}>
+      <dt>"Beats left"</dt>
+      <dd>"{game.corner.beats_left()}"</dd>
+    </div>
+    <div>
+      <dt>"Ring"</dt>
+      <dd>
+        "{game.corner.ring()}"
+        if not game.corner.has_ring() { <small>" of {ring_size}"</small> }
+      </dd>
+    </div>
+    <div><dt>"Hat"</dt><dd>"{game.corner.hat}p"</dd></div>
+  </dl>
 }

@@ -1,8 +1,8 @@
 // The canvas, and the loop that keeps it drawn.
 import browser
-import ./scene/paint { Pen, at }
-import ./scene/street
-import ./scene/teller
+import ../scene/paint { Pen, at }
+import ../scene/street
+import ../scene/teller
 
 fn animate(canvas: HTMLCanvasElement) {
   pen = canvas.get_context("2d") else return

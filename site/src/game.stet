@@ -1,0 +1,34 @@
+// The evening that's being played. Only the rules change it, and the rest of the page reads it.
+import router
+import ./rules/evening { Evening }
+import ./rules/report { Report }
+import ./rules/tale { Move }
+import ./words/saltmarrow
+
+const crowds = 10_000
+
+pub var seed = router.query("crowd")?.to_int() else Random.below(crowds)
+var tonight = Evening(@seed)
+
+// This is about the latest move.
+pub var latest = Report {}
+
+pub live script = saltmarrow.words
+pub live corner = @tonight.corner
+
+// A beat takes a moment to say, so that a double click doesn't spend two.
+pub action play(move: Move) {
+  skip if running
+
+  before = copy @corner
+  if @tonight.play(move) is none { return }
+  @latest = report.between(before, @corner)
+  await sleep(300ms)
+}
+
+pub fn bow() {
+  if @corner.is_over { return }
+  before = copy @corner
+  @tonight.bow()
+  @latest = report.between(before, @corner)
+}

@@ -1,0 +1,43 @@
+// The page tests use crowd 7, and their figures were worked out by hand from this list of who
+// stops after which beat, with their favorite kind of mystery and their spare time.
+//
+//   0  Hobbs (crime, 7), Dorcas (ghosts, 8), Little Mo (crime, 13), Mr. Pomfret (beasts, 4)
+//   1  Old Kit (ghosts, 10), Lady Maud (treasure, 8)
+//   2  Anselm (crime, 8)
+//   3  Salt Meg (crime, 11), Mr. Grice (ghosts, 5), Sister Agnes (beasts, 13)
+//   4  Dr. Anand (love, 7), Lady Ottilie (ghosts, 8)
+//   5  Sister Clare (love, 13)
+//   6  Bess (treasure, 8)
+//   7  Hafiz (crime, 15), Tam (ghosts, 10)
+import test_tabs { BrowserTab, css, open_blank_tab, wait }
+
+// These leave the bell resolved and the lighthouse open, with 51p on offer.
+pub const six_beats: List<Text> = [
+  "Open the stolen bell", "Deepen the stolen bell", "Open the lighthouse",
+  "Deepen the stolen bell", "Recap the stolen bell", "Resolve the stolen bell",
+]
+
+pub fn open_corner() -> BrowserTab {
+  tab = open_blank_tab()
+  tab.resize(1280, 800)
+  tab.set_frame_rate(4)
+  tab.visit("/?crowd=7")
+  tab
+}
+
+pub fn tell(tab: BrowserTab, choices: [Text]) {
+  for choice in choices {
+    tab.click(choice)
+    wait(600ms)
+  }
+}
+
+pub fn bow_early(tab: BrowserTab) {
+  tab.click("Take a bow")
+  tab.click("End it")
+}
+
+// Returns the beats that are left, the ring and the hat.
+pub fn figures(tab: BrowserTab) -> List<Text> { tab.texts(css(".figures dd")) }
+
+pub fn text_of(tab: BrowserTab, selector: Str) -> Text { tab.texts(css(selector)).join(" | ") }

@@ -1,0 +1,66 @@
+.deck {
+  grid-area: deck;
+  display: grid;
+  grid-template-columns: repeat(5, minmax(0, 1fr)) 10.5rem;
+  gap: 0.5rem;
+  min-height: 10.4rem;
+}
+
+article {
+  display: flex;
+  flex-direction: column;
+  gap: 0.25rem;
+  padding: 0.45rem;
+  border: 1px solid var(--edge);
+  border-radius: 12px;
+  background: var(--panel);
+}
+
+.mystery.open {
+  border-color: var(--thread);
+  background: color-mix(in oklab, var(--thread) 12%, var(--panel));
+}
+
+header { display: flex; align-items: center; gap: 0.45rem; padding: 0.1rem 0.1rem 0.2rem; font-size: 1.2rem }
+h2 { margin: 0; font-size: 1rem; line-height: 1.1; letter-spacing: 0 }
+h2::first-letter { text-transform: uppercase }
+small { display: block; font-size: 0.72rem; font-weight: 400; line-height: 1.2; color: var(--faint) }
+.resolved header { opacity: 0.65 }
+.truth { margin: auto 0.4rem; font: italic 0.98rem/1.25 var(--font-heading); color: var(--thread) }
+
+.choice {
+  display: flex;
+  flex: 1;
+  flex-flow: column;
+  align-items: center;
+  justify-content: center;
+  gap: 0.1rem 0.3rem;
+  height: auto;
+  min-height: 0;
+  padding: 0.15rem 0.45rem;
+  border: 1px solid transparent;
+  background: var(--raised);
+  color: var(--paper);
+  white-space: normal;
+}
+
+.choice b { font-size: 0.88rem; font-weight: 600 }
+.choice:hover:enabled { border-color: var(--thread, var(--brass)); background: var(--edge) }
+.open .choice { flex-flow: row; justify-content: space-between; text-align: right }
+.choice.ready, .choice.ready:hover:enabled { background: var(--brass); color: var(--ink) }
+.ready small { color: inherit }
+
+@media (max-width: 68rem) {
+  .open .choice { flex-flow: column; justify-content: center; text-align: center }
+}
+
+/* On a phone, each card is a row. */
+@media (max-width: 52rem) {
+  .deck { grid-template-columns: minmax(0, 1fr); gap: 0.3rem }
+  article { flex-direction: row; min-height: 3.7rem; padding: 0.25rem }
+  header { flex: 0 0 31%; gap: 0.3rem; font-size: 0.95rem }
+  h2 { font-size: 0.85rem }
+  small { font-size: 0.66rem }
+  .choice { padding-inline: 0.15rem }
+  .truth { font-size: 0.88rem }
+}

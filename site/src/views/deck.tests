@@ -1,0 +1,66 @@
+import test_tabs { css, wait }
+import ../helpers { bow_early, figures, open_corner, six_beats, tell, text_of }
+
+with test_tabs
+
+test "the first screen has five mysteries to open, and no ring for the hat" {
+  tab = open_corner()
+  expect figures(tab) == ["16", "0 of 6", "0p"]
+  expect tab.texts(css(".mystery .choice b")) == List.filled(5, "Open")
+  expect text_of(tab, ".hat small") == "needs a ring of 6 | end, with no last hat"
+  expect tab.is_disabled("Pass the hat")
+}
+
+test "each choice says whom it would please, and the caption says whom it did" {
+  tab = open_corner()
+  tell(tab, six_beats[..4])
+  expect text_of(tab, ".spoken").starts_with("The judge had sentenced a boy")
+  expect text_of(tab, ".outcome") == "4 intrigued, 6 lost. Mr. Pomfret ran out of time."
+  expect figures(tab) == ["12", "9", "0p"]
+  expect text_of(tab, ".mystery.thread-crime small")
+    == "2 of 2 clues told | 8 caught up, 3 bored | 3 thrilled, 8 baffled"
+  expect tab.is_disabled("Deepen the stolen bell")
+
+  tell(tab, six_beats[4..])
+  expect text_of(tab, ".outcome") == "11 thrilled, 1 baffled."
+  expect text_of(tab, ".truth") == "Because the judge has made sure that noon will never come."
+}
+
+test "the hat brings what was on offer, and nothing the second time" {
+  tab = open_corner()
+  tell(tab, six_beats)
+  expect text_of(tab, ".hat small") == "51p on offer | end, and collect 51p"
+  tell(tab, ["Pass the hat"])
+  expect text_of(tab, ".outcome")
+    == "11 listeners gave 51p. 6 people lost interest. Hobbs ran out of time."
+  expect figures(tab) == ["9", "6", "51p"]
+  tell(tab, ["Pass the hat"])
+  expect text_of(tab, ".outcome").starts_with("The hat came back no heavier.")
+  expect figures(tab)[2] == "51p"
+}
+
+test "a double click spends one beat" {
+  tab = open_corner()
+  tab.double_click("Open the lighthouse")
+  wait(1s)
+  expect figures(tab)[0] == "15"
+}
+
+test "an early bow asks first, and then collects" {
+  tab = open_corner()
+  tell(tab, six_beats + ["Take a bow", "Go on"])
+  expect figures(tab)[2] == "0p"
+  bow_early(tab)
+  expect figures(tab)[2] == "51p"
+  expect text_of(tab, ".spoken")
+    == "As for the lighthouse, you must come back tomorrow. Good night!"
+}
+
+test "after the sixteenth beat there's only the bow, which needs no asking" {
+  tab = open_corner()
+  tell(tab, ["Open the lighthouse"] + List.filled(15, "Recap the lighthouse"))
+  expect text_of(tab, ".outcome").ends_with("so take your bow.")
+  expect tab.texts(css(".choice:enabled b")) == ["Take a bow"]
+  tab.click("Take a bow")
+  expect text_of(tab, ".spoken").ends_with("Good night!")
+}

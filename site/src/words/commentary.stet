@@ -1,0 +1,46 @@
+// What the page says about the crowd, as opposed to what the teller says to it.
+import ../rules/corner { Corner }
+import ../rules/listener { Departure }
+import ../rules/report { Report }
+import ./narration { listed }
+
+pub table how_they_left(departure: Departure) -> Str {
+  :confused    => "left confused"
+  :incurious   => "lost interest"
+  :out_of_time => "ran out of time"
+}
+
+// For example, "5 thrilled, 2 baffled".
+pub fn reactions(report: Report) -> Text {
+  if report.reactions.size == 0 { return "nobody to hear" }
+  report.tally().map(((reaction, count)) => "{count} {reaction.label}").join(", ")
+}
+
+pub fn outcome(corner: Corner, report: Report) -> Text {
+  if corner.is_over { return last_hat(corner, report) }
+  beat = report.beat else return "A few people have stopped. Open a mystery to hold them."
+  var sentences: List<Text> = [if beat == :hat { takings(report) } else { heard_by(report) }]
+  for departure in Departure.all {
+    leavers = report.leavers.filter(id => corner.crowd[id].departure() == departure)
+    if leavers.is_empty() { continue }
+    names = leavers.map(id => corner.crowd[id].person.name)
+    who = if names.size > 2 { "{names.size} people" } else { listed(names) }
+    sentences.push("{who} {how_they_left(departure)}.")
+  }
+
+  if corner.beats_left() == 0 { sentences.push("Here's the lamplighter, so take your bow.") }
+  sentences.join(" ")
+}
+
+fn heard_by(report: Report) -> Text {
+  if report.reactions.size == 0 { "Nobody heard." } else { "{reactions(report)}." }
+}
+
+fn takings(report: Report) -> Text {
+  if report.gifts.is_empty() { return "The hat came back no heavier." }
+  "{report.gifts.size.with_noun("listener", "listeners")} gave {report.takings()}p."
+}
+
+fn last_hat(corner: Corner, report: Report) -> Text {
+  if corner.has_ring() { takings(report) } else { "There was no ring to pass the hat to." }
+}
