@@ -1,8 +1,10 @@
 // The evening that's being played. Only the rules change it, and the rest of the page reads it.
 import router
+import ./rules/corner { Corner }
 import ./rules/evening { Evening }
 import ./rules/report { Report }
 import ./rules/tale { Move }
+import ./scene/stage { Stage }
 import ./words/saltmarrow
 
 const crowds = 10_000
@@ -12,6 +14,7 @@ var tonight = Evening(@seed)
 
 // This is about the latest move.
 pub var latest = Report {}
+pub var staging = Stage(@tonight.corner)
 
 pub live script = saltmarrow.words
 pub live corner = @tonight.corner
@@ -22,7 +25,7 @@ pub action play(move: Move) {
 
   before = copy @corner
   if @tonight.play(move) is none { return }
-  @latest = report.between(before, @corner)
+  show_change(before)
   await sleep(300ms)
 }
 
@@ -30,5 +33,15 @@ pub fn bow() {
   if @corner.is_over { return }
   before = copy @corner
   @tonight.bow()
+  show_change(before)
+}
+
+fn show_change(before: Corner) {
   @latest = report.between(before, @corner)
+  @staging.cue(@corner)
+}
+
+pub fn animate(seconds: F64, is_still: Bool) {
+  @staging.advance(seconds)
+  if is_still { @staging.settle() }
 }

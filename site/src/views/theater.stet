@@ -1,16 +1,30 @@
 // The canvas, and the loop that keeps it drawn.
 import browser
-import ../scene/paint { Pen, at }
+import ../game
+import ../scene/paint { Pen }
+import ../scene/picture
+import ../scene/shot { Shot }
 import ../scene/street
-import ../scene/teller
 
 fn animate(canvas: HTMLCanvasElement) {
   pen = canvas.get_context("2d") else return
+  var last_frame = await Window.next_frame()
   loop {
+    is_still = Window.matches_media("(prefers-reduced-motion: reduce)")
+    if fit(canvas, pen) is some(width) {
+      picture.draw(pen, Shot {
+        corner: game.corner,
+        stage: game.staging,
+        latest: game.latest,
+        width,
+        is_still,
+      })
+    }
+
+    // A hidden tab gets no frames, so a long gap counts as a short one.
     now = await Window.next_frame()
-    width = fit(canvas, pen) else continue
-    street.draw(pen, width, 0.0)
-    at(pen, width / 2.0, 474.0, 1.0, () => teller.draw(pen, 0.0, now / 1000.0))
+    game.animate(min(now - last_frame, 250.0) / 1000.0, is_still)
+    last_frame = now
   }
 }
 

@@ -1,0 +1,27 @@
+import ../rules/corner { Corner, most_beats }
+import ../rules/listener { Reaction }
+import ../rules/report { Report }
+import ./places { Spot }
+import ./stage { Stage, reaction_seconds }
+
+// All that's needed to draw one frame. `is_still` is for people who have asked for less motion.
+pub data Shot {
+  corner: read Corner,
+  stage: read Stage,
+  latest: read Report,
+  width: F64,
+  is_still: Bool,
+}
+
+pub fn Shot.x_of(self, spot: Spot) -> F64 { @width * (0.5 + spot.across) }
+
+pub fn Shot.clock(self) -> F64 {
+  if @is_still { 0.0 } else { @stage.clock }
+}
+
+pub fn Shot.dusk(self) -> F64 { F64(@corner.tale.beats.size) / F64(most_beats) }
+
+// Returns how the latest beat struck this listener, for as long as that shows.
+pub fn Shot.fresh_reaction(self, id: Int) -> Reaction? {
+  if @stage.since_cue < reaction_seconds { @latest.reactions.get(id) } else { none }
+}
