@@ -16,8 +16,14 @@ var tonight = Evening(@seed)
 pub var latest = Report {}
 pub var staging = Stage(@tonight.corner)
 
+// This is the move whose button is under the pointer, or has the focus.
+var considered: Move? = none
+
 pub live script = saltmarrow.words
 pub live corner = @tonight.corner
+pub live forecast = if @considered is some(move) { report.forecast(@corner, move) } else { none }
+
+pub fn consider(move: Move?) { @considered = move }
 
 // A beat takes a moment to say, so that a double click doesn't spend two.
 pub action play(move: Move) {
@@ -39,6 +45,7 @@ pub fn bow() {
 fn show_change(before: Corner) {
   @latest = report.between(before, @corner)
   @staging.cue(@corner)
+  @considered = none
 }
 
 pub fn animate(seconds: F64, is_still: Bool) {

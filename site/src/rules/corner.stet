@@ -1,7 +1,7 @@
 // The street corner: the tale so far, everyone who has stopped to hear it, and the hat.
 import ./listener { Listener }
 import ./person { Person }
-import ./tale { Beat, Move, Tale }
+import ./tale { Beat, Move, Tale, Thread }
 
 // The lamplighter clears the street after this many beats.
 pub const most_beats = 16
@@ -50,6 +50,11 @@ pub fn Corner.ring(self) -> Int {
 }
 
 pub fn Corner.has_ring(self) -> Bool { @ring() >= ring_size }
+
+// Counts those present who like this kind of mystery best.
+pub fn Corner.fans_of(self, thread: Thread) -> Int {
+  @crowd.count(listener => listener.is_present() and listener.person.fancy == thread)
+}
 
 // What the hat would gain if it went round now.
 pub fn Corner.on_offer(self) -> Int { @crowd.sum(listener => listener.offer()) }

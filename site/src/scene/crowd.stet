@@ -1,8 +1,9 @@
 // Draws the listeners where the stage has them.
 import browser
-import ../rules/listener { Listener, Reaction }
+import ../rules/listener { Departure, Listener, Reaction }
+import ./bubble
 import ./figure { Face, Pose }
-import ./paint { Pen, at, hoop, oval, scatter }
+import ./paint { Pen, at, brass, hoop, oval, scatter, tag }
 import ./places { Spot }
 import ./shot { Shot }
 import ./stage { Actor }
@@ -12,6 +13,66 @@ pub fn draw(pen: Pen, shot: Shot) {
   for actor in shot.stage.actors {
     at_spot(pen, shot, actor.spot, () => draw_listener(pen, shot, actor))
   }
+}
+
+// These are drawn last, so that nobody stands in front of them.
+pub fn draw_labels(pen: Pen, shot: Shot) {
+  for actor in shot.stage.actors {
+    listener = shot.corner.crowd[actor.id]
+    at_spot(pen, shot, actor.spot, () => {
+      at(
+        pen,
+        0.0,
+        -figure.height_of(listener.person),
+        1.0,
+        () => draw_overhead(pen, shot, actor.id),
+      )
+      draw_underfoot(pen, shot, actor.id)
+    })
+  }
+}
+
+fn draw_overhead(pen: Pen, shot: Shot, id: Int) {
+  listener = shot.corner.crowd[id]
+  if shot.fresh_gift(id) is some(pence) {
+    tag(pen, "+{pence}p", brass, 0.0, -14.0)
+  } else if shot.fresh_reaction(id) is some(reaction) {
+    tag(pen, reaction.label, color_for(reaction), 0.0, -14.0)
+  } else if listener.departure() is some(departure) {
+    tag(pen, parting_word(departure), "#d9cfe6", 0.0, -14.0)
+  } else if not shot.corner.is_over {
+    bubble.draw(pen, listener)
+  }
+}
+
+// This is what the move under the pointer would do to them, or else what they'd give.
+fn draw_underfoot(pen: Pen, shot: Shot, id: Int) {
+  listener = shot.corner.crowd[id]
+  if not listener.is_present() or shot.corner.is_over { return }
+  if shot.forecast is some(forecast) and forecast.reactions.get(id) is some(reaction) {
+    words = if forecast.leavers.has(id) { "{reaction.label}, goes" } else { "{reaction.label}" }
+    at(pen, 0.0, -22.0, 0.92, () => tag(pen, words, color_for(reaction), 0.0, 0.0))
+  }
+
+  if listener.paid > 0 {
+    at(pen, 0.0, -1.0, 0.85, () => tag(pen, "paid", "#b3a6c4", 0.0, 0.0))
+  } else if listener.offer() > 0 {
+    tag(pen, "{listener.offer()}p", brass, 0.0, -1.0)
+  }
+}
+
+fn color_for(reaction: Reaction) -> Str {
+  match face_for(reaction) {
+    :keen | :delighted => "#b8f0c0"
+    :puzzled => "#ffab98"
+    :calm | :weary => "#d9cfe6"
+  }
+}
+
+table parting_word(departure: Departure) -> Str {
+  :confused    => "I give up"
+  :incurious   => "ho hum"
+  :out_of_time => "must dash"
 }
 
 fn at_spot(pen: Pen, shot: Shot, spot: Spot, draw_there: fn()) {
@@ -35,9 +96,10 @@ fn draw_listener(pen: Pen, shot: Shot, actor: Actor) {
 
   // Everyone keeps their own time, so that they don't breathe or blink as one.
   time = shot.clock() + 9.0 * scatter(actor.id)
+  is_giving = shot.fresh_gift(actor.id) is not none
   is_walking = actor.heading != 0.0
   pose = Pose {
-    face: reaction.map(face_for) else resting_face(listener),
+    face: if is_giving { :delighted } else { reaction.map(face_for) else resting_face(listener) },
     gaze: if is_walking { actor.heading } else { (-actor.spot.across * 3.0).clamp(-1.0, 1.0) },
     stride: if is_walking { (time * 11.0).sin() } else { 0.0 },
     is_blinking: time % 4.0 < 0.12 and not shot.is_still,

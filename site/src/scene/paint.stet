@@ -84,3 +84,19 @@ pub fn scatter(n: Int) -> F64 {
   wave = (F64(n) * 12.9898 + 1.0).sin() * 43758.5453
   wave - wave.floor()
 }
+
+// Writes bold text, centered on (x, y).
+pub fn write(pen: Pen, text: Str, color: Str, size: F64, x: F64, y: F64, room: F64? = none) {
+  pen.font = "700 {size}px system-ui, sans-serif"
+  pen.text_align = :center
+  pen.text_baseline = :middle
+  pen.fill_style = color
+  pen.fill_text(text, x, y + 0.5, max_width: room)
+}
+
+// Writes a few words on a rounded label, centered on (x, y).
+pub fn tag(pen: Pen, text: Str, color: Str, x: F64, y: F64) {
+  width = 12.0 + 7.4 * F64(text.size)
+  block(pen, color, x - width / 2.0, y - 10.0, width, 20.0, corner: 10.0)
+  write(pen, text, ink, 13.0, x, y, room: width - 8.0)
+}

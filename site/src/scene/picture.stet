@@ -1,15 +1,41 @@
 // Puts the parts of the picture together.
 import browser
 import ./crowd
-import ./paint { Pen, at }
+import ./emblem
+import ./hat
+import ./paint { Pen, at, faded, hoop }
 import ./shot { Shot }
 import ./street
 import ./teller
 
 pub fn draw(pen: Pen, shot: Shot) {
   street.draw(pen, shot.width, shot.dusk())
+  draw_voice(pen, shot)
   crowd.draw(pen, shot)
   at(pen, shot.width / 2.0, 474.0, 1.0, () => teller.draw(pen, flourish(shot), shot.clock()))
+  hat.draw(pen, shot)
+  crowd.draw_labels(pen, shot)
+}
+
+// Each beat ripples out over the cobbles, in its mystery's color.
+fn draw_voice(pen: Pen, shot: Shot) {
+  thread = shot.latest.beat?.thread() else return
+  if shot.is_still { return }
+  for ripple in 0..3 {
+    part = (shot.stage.since_cue - 0.18 * F64(ripple)) / 1.1
+    if part < 0.0 { continue }
+    faded(pen, 0.8 * (1.0 - part), () => {
+      hoop(
+        pen,
+        emblem.color_of(thread),
+        5.0,
+        shot.width / 2.0,
+        470.0,
+        shot.width * 0.55 * part,
+        250.0 * part,
+      )
+    })
+  }
 }
 
 // The teller's arms go up at each beat, and then sink.

@@ -9,6 +9,7 @@ pub data Shot {
   corner: read Corner,
   stage: read Stage,
   latest: read Report,
+  forecast: Report?,  // This is for the move that the teller is considering.
   width: F64,
   is_still: Bool,
 }
@@ -24,4 +25,9 @@ pub fn Shot.dusk(self) -> F64 { F64(@corner.tale.beats.size) / F64(most_beats) }
 // Returns how the latest beat struck this listener, for as long as that shows.
 pub fn Shot.fresh_reaction(self, id: Int) -> Reaction? {
   if @stage.since_cue < reaction_seconds { @latest.reactions.get(id) } else { none }
+}
+
+pub fn Shot.fresh_gift(self, id: Int) -> Int? {
+  if @stage.since_cue >= reaction_seconds { return none }
+  @latest.gifts.first_where(gift => gift.giver == id)?.pence
 }

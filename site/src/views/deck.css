@@ -22,7 +22,7 @@ article {
 }
 
 header { display: flex; align-items: center; gap: 0.45rem; padding: 0.1rem 0.1rem 0.2rem; font-size: 1.2rem }
-h2 { margin: 0; font-size: 1rem; line-height: 1.1; letter-spacing: 0 }
+h2 { margin: 0; font: 700 1.05rem/1.1 var(--font-heading); letter-spacing: 0 }
 h2::first-letter { text-transform: uppercase }
 small { display: block; font-size: 0.72rem; font-weight: 400; line-height: 1.2; color: var(--faint) }
 .resolved header { opacity: 0.65 }
@@ -44,6 +44,7 @@ small { display: block; font-size: 0.72rem; font-weight: 400; line-height: 1.2; 
   white-space: normal;
 }
 
+.choice > * { pointer-events: none }
 .choice b { font-size: 0.88rem; font-weight: 600 }
 .choice:hover:enabled { border-color: var(--thread, var(--brass)); background: var(--edge) }
 .open .choice { flex-flow: row; justify-content: space-between; text-align: right }
@@ -58,7 +59,7 @@ small { display: block; font-size: 0.72rem; font-weight: 400; line-height: 1.2; 
 @media (max-width: 52rem) {
   .deck { grid-template-columns: minmax(0, 1fr); gap: 0.3rem }
   article { flex-direction: row; min-height: 3.7rem; padding: 0.25rem }
-  header { flex: 0 0 31%; gap: 0.3rem; font-size: 0.95rem }
+  header { flex: 0 0 34%; gap: 0.3rem; font-size: 0.95rem }
   h2 { font-size: 0.85rem }
   small { font-size: 0.66rem }
   .choice { padding-inline: 0.15rem }

@@ -20,6 +20,7 @@ view MysteryCard(thread: Thread) {
   live depth = depth_of(@tale.beats, thread)
   live is_open = @tale.is_open(thread)
   live is_resolved = is_answered(@tale.beats, thread)
+  live fans = game.corner.fans_of(thread).with_noun("fan", "fans")
 
   <article class="mystery thread-{thread.name}" class.open={@is_open} class.resolved={@is_resolved}>
     <header>
@@ -27,7 +28,13 @@ view MysteryCard(thread: Thread) {
       <div>
         <h2>{@name}</h2>
         <small>
-          if @is_open { "{@depth} of {most_clues} clues told" } else { {thread.label} }
+          if @is_open {
+            "{@depth} of {most_clues} clues, {@fans}"
+          } else if @is_resolved {
+            "Resolved"
+          } else {
+            "{thread.label}, {@fans}"
+          }
         </small>
       </div>
     </header>
@@ -49,17 +56,27 @@ view MysteryCard(thread: Thread) {
 }
 
 view Choice(verb: Str, subject: Str, move: Move) {
-  live hint = report.forecast(game.corner, move).map(forecast => commentary.reactions(forecast))
+  live hint = report.forecast(game.corner, move).map(commentary.reactions) else ""
 
+  <MoveButton move={move} aria-label="{verb} {subject}" aria-description={@hint}>
+    <b>{verb}</b>
+    <small>{@hint}</small>
+  </MoveButton>
+}
+
+// While this is pointed at or focused, the street shows what its move would do.
+view MoveButton(move: Move, children: view(), ...button) {
   <button
     class="choice"
-    aria-label="{verb} {subject}"
-    aria-description={@hint}
-    disabled={@hint is none}
+    disabled={game.corner.beat_for(move) is none}
     on.click={game.play(move)}
+    on.pointerenter={game.consider(move)}
+    on.pointerleave={game.consider(none)}
+    on.focus={game.consider(move)}
+    on.blur={game.consider(none)}
+    ...
   >
-    <b>{verb}</b>
-    if @hint is some(hint) { <small>{hint}</small> }
+    children()
   </button>
 }
 
@@ -69,12 +86,10 @@ view HatCard() {
   live has_ring = game.corner.has_ring()
 
   <article class="hat">
-    <button
-      class="choice"
+    <MoveButton
+      move={:pass_hat}
       class.ready={@has_ring and @on_offer > 0 and not @is_late}
       aria-label="Pass the hat"
-      disabled={game.corner.beat_for(:pass_hat) is none}
-      on.click={game.play(:pass_hat)}
     >
       <b>"Pass the hat"</b>
       <small>
@@ -86,7 +101,7 @@ view HatCard() {
           "needs a ring of {ring_size}"
         }
       </small>
-    </button>
+    </MoveButton>
     <button class="choice" class.ready={@is_late} aria-label="Take a bow" on.click={ask_to_bow()}>
       <b>"Take a bow"</b>
       <small>

@@ -9,6 +9,8 @@ test "the first screen has five mysteries to open, and no ring for the hat" {
   expect tab.texts(css(".mystery .choice b")) == List.filled(5, "Open")
   expect text_of(tab, ".hat small") == "needs a ring of 6 | end, with no last hat"
   expect tab.is_disabled("Pass the hat")
+  expect text_of(tab, ".mystery header small")
+    == "Love, 0 fans | Crime, 2 fans | Ghosts, 1 fan | Beasts, 1 fan | Treasure, 0 fans"
 }
 
 test "each choice says whom it would please, and the caption says whom it did" {
@@ -18,8 +20,11 @@ test "each choice says whom it would please, and the caption says whom it did" {
   expect text_of(tab, ".outcome") == "4 intrigued, 6 lost. Mr. Pomfret ran out of time."
   expect figures(tab) == ["12", "9", "0p"]
   expect text_of(tab, ".mystery.thread-crime small")
-    == "2 of 2 clues told | 8 caught up, 3 bored | 3 thrilled, 8 baffled"
+    == "2 of 2 clues, 4 fans |  | 8 caught up, 3 bored | 3 thrilled, 8 baffled"
   expect tab.is_disabled("Deepen the stolen bell")
+
+  // Mr. Pomfret has gone, and only Sister Agnes is left.
+  expect text_of(tab, ".thread-beast header small") == "Beasts, 1 fan"
 
   tell(tab, six_beats[4..])
   expect text_of(tab, ".outcome") == "11 thrilled, 1 baffled."

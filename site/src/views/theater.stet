@@ -16,6 +16,7 @@ fn animate(canvas: HTMLCanvasElement) {
         corner: game.corner,
         stage: game.staging,
         latest: game.latest,
+        forecast: game.forecast,
         width,
         is_still,
       })

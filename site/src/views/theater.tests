@@ -1,0 +1,64 @@
+// These read pixels back from the canvas. Hobbs is the first to arrive, so he stands on the chalk
+// mark to the teller's left, and Old Kit is the fifth, at the ring's left end.
+import test_tabs { BrowserTab, css, wait }
+import ../helpers { open_corner, six_beats, tell }
+
+with test_tabs
+
+const hobbs = (-0.125, 420.0)
+const old_kit = (-0.33, 462.0)
+
+const crime = "c3a2ff"
+const ghost = "7fdcf0"
+const brass = "ffd166"
+const pleased = "b8f0c0"
+const puzzled = "ffab98"
+
+// Returns the color at a point that's measured from someone's feet, in the figure's own units.
+fn color_by(tab: BrowserTab, feet: (F64, F64), right: F64, up: F64) -> Text {
+  box = tab.bounding_box(css("canvas"))
+  (pixels, size) = (box.height / 480.0, 0.86 + (feet.1 - 230.0) / 1000.0)
+  x = box.width * (0.5 + feet.0) + right * size * pixels
+  color = tab.color_at(css("canvas"), x, (feet.1 - up * size) * pixels)
+  "{color.r.hex(2)}{color.g.hex(2)}{color.b.hex(2)}"
+}
+
+test "a scarf shows a favorite, and a bubble shows only the questions that were heard" {
+  tab = open_corner()
+  tell(tab, six_beats[..3])
+  wait(5s)
+  expect color_by(tab, hobbs, 7.0, 42.0) == crime and color_by(tab, old_kit, 7.0, 42.0) == ghost
+
+  // Hobbs is waiting on the bell and the lighthouse. Old Kit has the lighthouse, and is confused.
+  expect color_by(tab, hobbs, -11.5 - 8.5, 119.0) == crime
+  expect color_by(tab, hobbs, 11.5 + 8.5, 119.0) == ghost
+  expect color_by(tab, old_kit, -11.5 - 8.5, 119.0) == ghost
+  expect color_by(tab, old_kit, 11.5 + 8.5, 119.0) == "fdf3dc"
+}
+
+test "pointing at a choice shows whom it would thrill and baffle, until the pointer leaves" {
+  tab = open_corner()
+  tell(tab, six_beats[..3])
+  tab.hover("Resolve the stolen bell")
+  wait(5s)
+  expect color_by(tab, hobbs, 0.0, 29.5) == pleased and color_by(tab, old_kit, 0.0, 29.5) == puzzled
+  tab.hover(css("h1"))
+  wait(1s)
+  expect color_by(tab, hobbs, 0.0, 29.5) != pleased
+}
+
+test "an offer shows at a listener's feet until they've paid" {
+  tab = open_corner()
+  tell(tab, six_beats)
+  wait(5s)
+  expect color_by(tab, old_kit, 0.0, 9.0) == brass
+  tell(tab, ["Pass the hat"])
+  expect color_by(tab, old_kit, 0.0, 9.0) != brass
+}
+
+test "with reduced motion, people are in their places at once" {
+  tab = open_corner()
+  tab.set_reduced_motion(true)
+  tell(tab, six_beats[..2])
+  expect color_by(tab, old_kit, 7.0, 42.0) == ghost
+}
