@@ -44,6 +44,7 @@ h1 { margin: 0; font-size: 1.55rem; font-style: italic; font-weight: 600; color:
 
 .stage { grid-area: stage; display: grid; grid-template-rows: minmax(0, 1fr) auto }
 .theater { position: relative; overflow: hidden; border-radius: 12px 12px 0 0 }
+.theater.tappable { cursor: pointer }
 .theater canvas { position: absolute; inset: 0; width: 100%; height: 100% }
 
 .figures { display: flex; gap: 1.5rem; margin: 0 0 0 auto }

@@ -3,6 +3,7 @@ import ./game
 import ./rules/corner { ring_size }
 import ./views/caption { Caption }
 import ./views/deck { Deck }
+import ./views/sidebar { Sidebar }
 import ./views/theater { Theater }
 
 view Page() {
@@ -16,6 +17,7 @@ view Page() {
       <Caption/>
     </section>
     if not game.corner.is_over { <Deck/> }
+    <Sidebar/>
     <dialog.ConfirmDialog/>
   </main>
 }

@@ -9,6 +9,12 @@ import ./words/saltmarrow
 
 const crowds = 10_000
 
+pub table Pane | label: Str {
+  guide        | "How to play"
+  crowd        | "The crowd"
+  tale         | "The tale"
+}
+
 pub var seed = router.query("crowd")?.to_int() else Random.below(crowds)
 var tonight = Evening(@seed)
 
@@ -19,11 +25,26 @@ pub var staging = Stage(@tonight.corner)
 // This is the move whose button is under the pointer, or has the focus.
 var considered: Move? = none
 
+pub var pane = Pane.guide
+
+// This is the id of the listener whose card is open.
+pub var selected: Int? = none
+
 pub live script = saltmarrow.words
 pub live corner = @tonight.corner
 pub live forecast = if @considered is some(move) { report.forecast(@corner, move) } else { none }
 
 pub fn consider(move: Move?) { @considered = move }
+
+pub fn show_pane(chosen: Pane) {
+  @pane = chosen
+  @selected = none
+}
+
+pub fn select(id: Int?) {
+  @selected = id
+  if id is not none { @pane = :crowd }
+}
 
 // A beat takes a moment to say, so that a double click doesn't spend two.
 pub action play(move: Move) {

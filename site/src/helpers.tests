@@ -41,3 +41,11 @@ pub fn bow_early(tab: BrowserTab) {
 pub fn figures(tab: BrowserTab) -> List<Text> { tab.texts(css(".figures dd")) }
 
 pub fn text_of(tab: BrowserTab, selector: Str) -> Text { tab.texts(css(selector)).join(" | ") }
+
+// Taps the canvas. `across` is a fraction of its width from the middle, and `y` is out of 480.
+pub fn tap_picture(tab: BrowserTab, across: F64, y: F64) {
+  box = tab.bounding_box(css("canvas"))
+  tab.point_at(css("canvas"), box.width * (0.5 + across), box.height * y / 480.0)
+  tab.pointer_down()
+  tab.pointer_up()
+}

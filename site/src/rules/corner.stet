@@ -51,6 +51,8 @@ pub fn Corner.ring(self) -> Int {
 
 pub fn Corner.has_ring(self) -> Bool { @ring() >= ring_size }
 
+pub fn Corner.has_gone_home(self, id: Int) -> Bool { @is_over or not @crowd[id].is_present() }
+
 // Counts those present who like this kind of mystery best.
 pub fn Corner.fans_of(self, thread: Thread) -> Int {
   @crowd.count(listener => listener.is_present() and listener.person.fancy == thread)

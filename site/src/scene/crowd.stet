@@ -3,7 +3,7 @@ import browser
 import ../rules/listener { Departure, Listener, Reaction }
 import ./bubble
 import ./figure { Face, Pose }
-import ./paint { Pen, at, brass, hoop, oval, scatter, tag }
+import ./paint { Pen, at, brass, glow, hoop, oval, paper, scatter, tag }
 import ./places { Spot }
 import ./shot { Shot }
 import ./stage { Actor }
@@ -75,6 +75,18 @@ table parting_word(departure: Departure) -> Str {
   :out_of_time => "must dash"
 }
 
+// Returns the id of the listener nearest to this point, if any is within a finger's reach.
+pub fn listener_at(shot: Shot, x: F64, y: F64) -> Int? {
+  nearest =
+    try shot.stage.actors.min_by(actor => distance(shot, actor, x, y).to_int_clamped(0, 9999))
+  if distance(shot, nearest, x, y) < 60.0 { nearest.id } else { none }
+}
+
+fn distance(shot: Shot, actor: Actor, x: F64, y: F64) -> F64 {
+  chest = actor.spot.y - 50.0 * actor.spot.scale()
+  (shot.x_of(actor.spot) - x).hypot(chest - y)
+}
+
 fn at_spot(pen: Pen, shot: Shot, spot: Spot, draw_there: fn()) {
   at(pen, shot.x_of(spot), spot.y, spot.scale(), () => draw_there())
 }
@@ -112,8 +124,14 @@ fn draw_listener(pen: Pen, shot: Shot, actor: Actor) {
   }
 
   lift = hop + 2.5 * pose.stride.abs() + 0.7 * (time * 1.8).sin()
+  if shot.selected == actor.id { draw_spotlight(pen) }
   oval(pen, "rgb(15 8 28 / 0.3)", 0.0, -1.0, 21.0, 5.5)
   at(pen, 0.0, -lift, 1.0, () => figure.draw(pen, listener.person, pose))
+}
+
+fn draw_spotlight(pen: Pen) {
+  glow(pen, 0.6, 0.0, -45.0, 75.0)
+  oval(pen, paper, 0.0, -1.0, 31.0, 10.0)
 }
 
 table face_for(reaction: Reaction) -> Face {

@@ -6,10 +6,11 @@ import ./stage { Stage, reaction_seconds }
 
 // All that's needed to draw one frame. `is_still` is for people who have asked for less motion.
 pub data Shot {
-  corner: read Corner,
-  stage: read Stage,
-  latest: read Report,
+  corner: Corner,
+  stage: Stage,
+  latest: Report,
   forecast: Report?,  // This is for the move that the teller is considering.
+  selected: Int?,
   width: F64,
   is_still: Bool,
 }

@@ -1,31 +1,38 @@
 // The canvas, and the loop that keeps it drawn.
 import browser
 import ../game
+import ../scene/crowd
 import ../scene/paint { Pen }
 import ../scene/picture
 import ../scene/shot { Shot }
 import ../scene/street
 
+var is_over_someone = false
+
 fn animate(canvas: HTMLCanvasElement) {
   pen = canvas.get_context("2d") else return
   var last_frame = await Window.next_frame()
   loop {
-    is_still = Window.matches_media("(prefers-reduced-motion: reduce)")
-    if fit(canvas, pen) is some(width) {
-      picture.draw(pen, Shot {
-        corner: game.corner,
-        stage: game.staging,
-        latest: game.latest,
-        forecast: game.forecast,
-        width,
-        is_still,
-      })
-    }
+    if fit(canvas, pen) is some(width) { picture.draw(pen, shot_at(width)) }
 
     // A hidden tab gets no frames, so a long gap counts as a short one.
     now = await Window.next_frame()
-    game.animate(min(now - last_frame, 250.0) / 1000.0, is_still)
+    game.animate(min(now - last_frame, 250.0) / 1000.0, wants_less_motion())
     last_frame = now
+  }
+}
+
+fn wants_less_motion() -> Bool { Window.matches_media("(prefers-reduced-motion: reduce)") }
+
+fn shot_at(width: F64) -> Shot {
+  Shot {
+    corner: game.corner,
+    stage: game.staging,
+    latest: game.latest,
+    forecast: game.forecast,
+    selected: game.selected,
+    width,
+    is_still: wants_less_motion(),
   }
 }
 
@@ -48,8 +55,29 @@ fn fit(canvas: HTMLCanvasElement, pen: Pen) -> F64? {
   F64(across) / scale
 }
 
+fn listener_under(event: PointerEvent) -> Int? {
+  scale = street.height / event.height
+  crowd.listener_at(shot_at(event.width * scale), event.x * scale, event.y * scale)
+}
+
+action tap(id: Int?) {
+  restart if running
+
+  game.select(id)
+
+  // On a phone, the listener's card is further down the page.
+  await next_draw()
+  if id is not none { Window.scroll_into_view("sidebar") }
+}
+
 pub view Theater() {
-  <div class="theater">
-    <canvas role="img" aria-label="A street corner" on.mount={await animate(element)}></canvas>
+  <div class="theater" class.tappable={@is_over_someone}>
+    <canvas
+      role="img"
+      aria-label="The street. Everyone in it is also listed under The crowd."
+      on.mount={await animate(element)}
+      on.pointermove={@is_over_someone = listener_under(event) is not none}
+      on.click={tap(listener_under(event))}
+    ></canvas>
   </div>
 }

@@ -44,3 +44,31 @@ fn takings(report: Report) -> Text {
 fn last_hat(corner: Corner, report: Report) -> Text {
   if corner.has_ring() { takings(report) } else { "There was no ring to pass the hat to." }
 }
+
+// A word or two on where someone stands with the hat.
+pub fn money(corner: Corner, id: Int) -> Text {
+  listener = corner.crowd[id]
+  if listener.paid > 0 { return "gave {listener.paid}p" }
+  if corner.has_gone_home(id) { return "gave nothing" }
+  if listener.offer() > 0 { "offers {listener.offer()}p" } else { "no offer yet" }
+}
+
+// For example, "Heard beats 3 to 9, and lost interest. Gave 4p."
+pub fn visit(corner: Corner, id: Int) -> Text {
+  listener = corner.crowd[id]
+  (first, last) = (listener.missed + 1, listener.missed + listener.heard.size)
+  heard = match listener.heard.size {
+    0 => "Heard nothing"
+    1 => "Heard beat {first}"
+    else => "Heard beats {first} to {last}"
+  }
+
+  ending = match listener.departure() {
+    some(departure) => ", and {how_they_left(departure)}"
+    none => if corner.is_over { ", and was there at the end" } else { " so far" }
+  }
+
+  "{heard}{ending}. {capitalized(money(corner, id))}, from a purse of {listener.person.trade.purse}p."
+}
+
+fn capitalized(text: Str) -> Text { text[..1].upper_ascii() + text[1..] }

@@ -1,0 +1,58 @@
+import test_tabs { css, wait }
+import ../helpers { open_corner, six_beats, tap_picture, tell, text_of }
+
+with test_tabs
+
+test "tapping a listener shows their mind, which follows the tale" {
+  tab = open_corner()
+  tell(tab, six_beats[..3])
+  wait(5s)
+  tap_picture(tab, -0.33, 410.0)
+  expect text_of(tab, ".listener h2") == "Old Kit"
+  expect text_of(tab, ".gauges dd") == "6 of 10 | 1 of 5 | 8 of 10"
+  expect text_of(tab, ".question") == "Why does the dead keeper's lamp point inland?"
+  expect tab.count(css(".attendance > span")) == 3
+  expect tab.count(css(".attendance > .heard")) == 2
+  expect tab.count(css(".attendance > .heard:first-child")) == 0
+
+  tell(tab, six_beats[3..])
+  expect text_of(tab, ".summary") == "Heard beats 2 to 6 so far. Offers 6p, from a purse of 14p."
+  tap_picture(tab, 0.0, 40.0)
+  expect tab.count(css(".listener")) == 0
+}
+
+test "the list has everyone, and someone who left early already has a story" {
+  tab = open_corner()
+  tell(tab, six_beats + ["The crowd"])
+  expect tab.texts(css(".people:first-of-type small")) == [
+    "offers 10p", "offers 6p", "offers 3p", "offers 6p", "offers 6p", "offers 6p", "offers 6p",
+    "offers 3p", "offers 3p", "offers 1p", "offers 1p", "no offer yet", "no offer yet",
+  ]
+  expect text_of(tab, ".people:last-of-type .name") == "Mr. Pomfret"
+
+  tab.click("Mr. Pomfret")
+  expect text_of(tab, ".summary")
+    == "Heard beats 1 to 4, and ran out of time. Gave nothing, from a purse of 24p."
+  expect tab.texts(css(".story p")) == [
+    "I shall give you the summary.",
+    "Why would a thief leave a receipt for a bell? Well, consider a bottle of green ink and a "
+      + "weeping judge. I never found out, and I shan't sleep.",
+    "Why does the dead keeper's lamp point inland? I never found out, and I shan't sleep.",
+    "I'd have stayed, but the markets were closing.",
+  ]
+
+  tab.click("Back to everyone")
+  expect tab.is_visible("Hobbs")
+}
+
+test "the tale's pane has each line as it was spoken" {
+  tab = open_corner()
+  tab.click("The tale")
+  var spoken = List<Text>()
+  for choice in six_beats {
+    tell(tab, [choice])
+    spoken.push(text_of(tab, ".spoken"))
+  }
+
+  expect tab.texts(css(".transcript p")) == spoken
+}
