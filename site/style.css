@@ -34,6 +34,7 @@ body { background: var(--night) }
   height: clamp(42rem, 100dvh, 62rem);
   max-width: 100rem;
   margin: auto;
+  outline: none;
   padding: 0.6rem 1rem 0.9rem;
   background: var(--night);
   color: var(--paper);
@@ -62,6 +63,7 @@ h1 { margin: 0; font-size: 1.55rem; font-style: italic; font-weight: 600; color:
     padding: 0.4rem 0.5rem 1rem;
   }
 
+  .game.over { grid-template-areas: "header" "stage" "aside" "deck" }
   .game > header { flex-wrap: wrap; gap: 0 0.5rem }
   h1 { flex: 1; font-size: 1.15rem }
   .figures { order: 1; justify-content: space-around; width: 100% }

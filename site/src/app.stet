@@ -3,11 +3,12 @@ import ./game
 import ./rules/corner { ring_size }
 import ./views/caption { Caption }
 import ./views/deck { Deck }
+import ./views/ending { Ending }
 import ./views/sidebar { Sidebar }
 import ./views/theater { Theater }
 
 view Page() {
-  <main class="game">
+  <main class="game" class.over={game.corner.is_over} tabindex="-1">
     <header>
       <h1>"For Those Just Joining Us"</h1>
       <Figures/>
@@ -16,7 +17,7 @@ view Page() {
       <Theater/>
       <Caption/>
     </section>
-    if not game.corner.is_over { <Deck/> }
+    if game.corner.is_over { <Ending/> } else { <Deck/> }
     <Sidebar/>
     <dialog.ConfirmDialog/>
   </main>

@@ -6,6 +6,7 @@ import ./rules/report { Report }
 import ./rules/tale { Move }
 import ./scene/stage { Stage }
 import ./words/saltmarrow
+import ./words/verdict
 
 const crowds = 10_000
 
@@ -61,6 +62,7 @@ pub fn bow() {
   before = copy @corner
   @tonight.bow()
   show_change(before)
+  select(verdict.oddest_listener(@corner))
 }
 
 fn show_change(before: Corner) {

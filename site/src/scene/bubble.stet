@@ -19,11 +19,15 @@ fn thoughts_of(listener: Listener) -> List<Thought> {
   thoughts
 }
 
-// The origin is just above the hat.
-pub fn draw(pen: Pen, listener: Listener) {
+// The origin is just above the hat. A busy mind's bubble shrinks to fit `room`.
+pub fn draw(pen: Pen, listener: Listener, room: F64) {
   if listener.heard.is_empty() { return tag(pen, "new", "#d9cfe6", 0.0, -12.0) }
   thoughts = thoughts_of(listener)
   width = thought_width * F64(max(thoughts.size, 1)) + 4.0
+  at(pen, 0.0, 0.0, min(room / width, 1.0), () => draw_bubble(pen, thoughts, width))
+}
+
+fn draw_bubble(pen: Pen, thoughts: [Thought], width: F64) {
   block(pen, paper, -width / 2.0, -30.0, width, 26.0, corner: 13.0)
   disc(pen, paper, -5.0, -1.5, 2.8)
   if thoughts.is_empty() { write(pen, "…", "#8a7a96", 15.0, 0.0, -20.0) }

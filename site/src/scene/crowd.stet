@@ -41,7 +41,7 @@ fn draw_overhead(pen: Pen, shot: Shot, id: Int) {
   } else if listener.departure() is some(departure) {
     tag(pen, parting_word(departure), "#d9cfe6", 0.0, -14.0)
   } else if not shot.corner.is_over {
-    bubble.draw(pen, listener)
+    bubble.draw(pen, listener, shot.width * 0.095)
   }
 }
 

@@ -3,12 +3,34 @@ import browser
 import ./crowd
 import ./emblem
 import ./hat
-import ./paint { Pen, at, faded, hoop }
+import ./night
+import ./paint { Pen, at, block, faded, hoop }
 import ./shot { Shot }
 import ./street
 import ./teller
 
+// After the bow, the street fades to black at this many seconds, and the windows fade in.
+const nightfall = 2.2
+const fade_seconds = 0.5
+
 pub fn draw(pen: Pen, shot: Shot) {
+  if is_night(shot) { night.draw(pen, shot) } else { draw_corner(pen, shot) }
+  if shot.corner.is_over and not shot.is_still {
+    darkness = 1.0 - (shot.stage.since_cue - nightfall).abs() / fade_seconds
+    faded(pen, darkness, () => block(pen, "#14122e", 0.0, 0.0, shot.width, street.height))
+  }
+}
+
+// Returns the id of the listener who's drawn at this point.
+pub fn listener_at(shot: Shot, x: F64, y: F64) -> Int? {
+  if is_night(shot) { night.listener_at(shot, x, y) } else { crowd.listener_at(shot, x, y) }
+}
+
+fn is_night(shot: Shot) -> Bool {
+  shot.corner.is_over and (shot.is_still or shot.stage.since_cue > nightfall)
+}
+
+fn draw_corner(pen: Pen, shot: Shot) {
   street.draw(pen, shot.width, shot.dusk())
   draw_voice(pen, shot)
   crowd.draw(pen, shot)

@@ -1,7 +1,6 @@
 // The canvas, and the loop that keeps it drawn.
 import browser
 import ../game
-import ../scene/crowd
 import ../scene/paint { Pen }
 import ../scene/picture
 import ../scene/shot { Shot }
@@ -57,7 +56,7 @@ fn fit(canvas: HTMLCanvasElement, pen: Pen) -> F64? {
 
 fn listener_under(event: PointerEvent) -> Int? {
   scale = street.height / event.height
-  crowd.listener_at(shot_at(event.width * scale), event.x * scale, event.y * scale)
+  picture.listener_at(shot_at(event.width * scale), event.x * scale, event.y * scale)
 }
 
 action tap(id: Int?) {

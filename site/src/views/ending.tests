@@ -1,0 +1,44 @@
+import test_tabs { css, wait }
+import ../helpers { bow_early, open_corner, six_beats, tap_picture, tell, text_of }
+
+with test_tabs
+
+test "the verdict counts the hat, the crowd and who paid" {
+  tab = open_corner()
+  tell(tab, six_beats)
+  bow_early(tab)
+  expect text_of(tab, ".verdict h2") == "51p buys a hot pie."
+  expect text_of(tab, ".tally") == "14 stopped, 11 paid, and 0 went home with the wrong answer."
+}
+
+test "the oddest story is shown first, and each window has its own" {
+  tab = open_corner()
+  tell(tab, ["Open the stolen bell", "Open the lighthouse", "Resolve the stolen bell"])
+  bow_early(tab)
+
+  // Old Kit and Lady Maud came for the lighthouse, and then heard the answer to the bell.
+  muddle = "Why does the dead keeper's lamp point inland? "
+    + "As far as I could tell, it's because a burglar was very nicely brought up."
+  expect text_of(tab, ".tally") == "10 stopped, 4 paid, and 2 went home with the wrong answer."
+  expect tab.texts(css(".story p"))[1] == muddle
+
+  wait(4s)
+  tap_picture(tab, -0.45, 150.0)
+  expect text_of(tab, ".listener h2") == "Hobbs"
+  expect tab.texts(css(".story p"))[1]
+    .starts_with("Why would a thief leave a receipt for a bell? It's")
+  tap_picture(tab, 0.45, 150.0)
+  expect text_of(tab, ".listener h2") == "Sister Agnes"
+  expect text_of(tab, ".summary").starts_with("Heard nothing, and was there at the end.")
+
+  // Nobody came home to the floor below.
+  tap_picture(tab, -0.45, 280.0)
+  expect tab.count(css(".listener")) == 0 and tab.count(css(".people li")) == 10
+}
+
+test "a teller who bows before the first beat goes hungry" {
+  tab = open_corner()
+  bow_early(tab)
+  expect text_of(tab, ".verdict h2") == "0p buys a good long look at the bakery."
+  expect text_of(tab, ".outcome") == "There was no ring to pass the hat to."
+}

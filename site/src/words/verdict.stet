@@ -1,0 +1,43 @@
+// How the evening is judged.
+import ../rules/corner { Corner }
+import ../rules/memory { remember }
+
+// Moves made at random earn about 15p, and the best that a search found was 100p to 150p.
+pub table Supper | price: Int | label: Str {
+  nothing        | 0          | "a good long look at the bakery"
+  bread          | 1          | "a heel of bread"
+  soup           | 25         | "a bowl of soup"
+  pie            | 50         | "a hot pie"
+  bed            | 75         | "a pie and a bed at the inn"
+  feast          | 100        | "a feast and the best room"
+}
+
+pub fn supper_for(pence: Int) -> Supper {
+  Supper.all.last_where(supper => supper.price <= pence) else :nothing
+}
+
+pub fn next_goal(pence: Int) -> Text {
+  next = Supper.all.first_where(supper => supper.price > pence)
+    else return "No teller in town eats better."
+  "Another {next.price - pence}p would have bought {next.label}."
+}
+
+pub fn tally(corner: Corner) -> Text {
+  muddled = corner.crowd.count(listener => {
+    remember(listener.heard).episodes.any(episode => episode.ending is :borrowed(_))
+  })
+
+  "{corner.crowd.size} stopped, {corner.gifts.size} paid, and {muddled} went home with the wrong answer."
+}
+
+// Returns the id of the listener whose story is most worth reading first.
+pub fn oddest_listener(corner: Corner) -> Int? {
+  List.filled_by(corner.crowd.size, id => id).max_by(id => {
+    remember(corner.crowd[id].heard).episodes.sum(episode => match episode.ending {
+      :borrowed(_) => 10
+      :guessed(_) => 4
+      :heard(_) => 2
+      :missing => 1
+    })
+  })
+}
