@@ -1,11 +1,13 @@
 // The evening that's being played. Only the rules change it, and the rest of the page reads it.
 import router
+import storage
+import ./repertoire { Repertoire }
 import ./rules/corner { Corner }
 import ./rules/evening { Evening }
 import ./rules/report { Report }
 import ./rules/tale { Move }
 import ./scene/stage { Stage }
-import ./words/saltmarrow
+import ./words/book { Book }
 import ./words/verdict
 
 const crowds = 10_000
@@ -16,7 +18,11 @@ pub table Pane | label: Str {
   tale         | "The tale"
 }
 
-pub var seed = router.query("crowd")?.to_int() else Random.below(crowds)
+live saved = storage.slot("repertoire", Repertoire {})
+pub live kept = @saved.value
+
+var telling = @kept.least_told()
+var seed = router.query("crowd")?.to_int() else Random.below(crowds)
 var tonight = Evening(@seed)
 
 // This is about the latest move.
@@ -31,7 +37,7 @@ pub var pane = Pane.guide
 // This is the id of the listener whose card is open.
 pub var selected: Int? = none
 
-pub live script = saltmarrow.words
+pub live script = @telling.script()
 pub live corner = @tonight.corner
 pub live forecast = if @considered is some(move) { report.forecast(@corner, move) } else { none }
 
@@ -63,6 +69,21 @@ pub fn bow() {
   @tonight.bow()
   show_change(before)
   select(verdict.oddest_listener(@corner))
+  (told, finished) = (@telling, copy @corner)
+  @saved.change(it => it.add(told, finished))
+}
+
+pub fn start_another(chosen: Book) {
+  @telling = chosen
+  @seed = Random.below(crowds)
+  start_over()
+}
+
+pub fn start_over() {
+  @tonight = Evening(@seed)
+  @staging = Stage(@tonight.corner)
+  @latest = Report {}
+  @selected = none
 }
 
 fn show_change(before: Corner) {

@@ -14,3 +14,25 @@
 h2 { margin: 0; font: 700 1.6rem/1.1 var(--font-heading); color: var(--brass) }
 p { margin: 0; font-size: 0.86rem; color: var(--faint) }
 .invitation { color: var(--paper) }
+
+.again { display: grid; flex: 1.3 1 30rem; grid-template-columns: repeat(3, minmax(0, 1fr)); gap: 0.45rem }
+h3 { grid-column: 1 / -1; margin: 0; font-size: 0.78rem; font-weight: 600; color: var(--faint) }
+
+.book {
+  display: grid;
+  align-content: center;
+  justify-content: normal;
+  gap: 0.2rem;
+  height: auto;
+  min-height: 4.4rem;
+  padding: 0.4rem 0.6rem;
+  border: 1px solid var(--edge);
+  background: var(--raised);
+  white-space: normal;
+}
+
+.book:hover { border-color: var(--brass) }
+.book b { font: italic 700 1.05rem/1.1 var(--font-heading) }
+.book small { font-size: 0.72rem; font-weight: 400; color: var(--faint) }
+footer { display: flex; flex-wrap: wrap; grid-column: 1 / -1; align-items: center; gap: 0.45rem }
+.best { margin-left: auto }

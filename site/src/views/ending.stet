@@ -1,5 +1,7 @@
 // What the evening came to.
 import ../game
+import ../repertoire { answers_in_a_tale }
+import ../words/book { Book }
 import ../words/verdict
 
 pub view Ending() {
@@ -10,5 +12,22 @@ pub view Ending() {
       <p class="tally">{verdict.tally(game.corner)}</p>
       <p class="invitation">"Tap a lit window to read the story that went home there."</p>
     </div>
+    <div class="again">
+      <h3>"Tomorrow evening, to a new crowd"</h3>
+      for choice in Book.all { <BookButton choice={choice}/> }
+      <footer>
+        <button class="small" on.click={game.start_over()}>"Try this crowd again"</button>
+        <p class="best">"Your best hat: {game.kept.best_hat}p"</p>
+      </footer>
+    </div>
   </section>
+}
+
+view BookButton(choice: Book) {
+  live title = choice.script().title
+
+  <button class="book" aria-label="Tell {@title}" on.click={game.start_another(choice)}>
+    <b>{@title}</b>
+    <small>"{game.kept.found_in(choice)} of {answers_in_a_tale} answers found"</small>
+  </button>
 }

@@ -1,5 +1,5 @@
 import test_tabs { css, wait }
-import ../helpers { bow_early, open_corner, six_beats, tap_picture, tell, text_of }
+import ../helpers { bow_early, figures, open_corner, six_beats, tap_picture, tell, text_of }
 
 with test_tabs
 
@@ -41,4 +41,36 @@ test "a teller who bows before the first beat goes hungry" {
   bow_early(tab)
   expect text_of(tab, ".verdict h2") == "0p buys a good long look at the bakery."
   expect text_of(tab, ".outcome") == "There was no ring to pass the hat to."
+}
+
+test "the same crowd can be tried again, from a clean start" {
+  tab = open_corner()
+  tell(tab, six_beats)
+  bow_early(tab)
+  tell(tab, ["Try this crowd again"])
+  expect figures(tab) == ["16", "0 of 6", "0p"] and tab.count(css(".listener")) == 0
+  expect text_of(tab, ".people .name") == "Hobbs | Dorcas | Little Mo | Mr. Pomfret"
+  expect text_of(tab, ".outcome").starts_with("A few people have stopped.")
+}
+
+test "another tale brings its own mysteries, and a new crowd" {
+  tab = open_corner()
+  bow_early(tab)
+  tell(tab, ["Tell The Last Train to Vesper", "Open the bear in first class"])
+  expect text_of(tab, ".spoken").ends_with("Why is the bear in first class crying?")
+  expect not text_of(tab, ".people .name").starts_with("Hobbs | Dorcas")
+}
+
+test "the best hat and the answers found are kept, and the next visit has a fresh tale" {
+  tab = open_corner()
+  tell(tab, six_beats)
+  bow_early(tab)
+  tell(tab, ["Try this crowd again", "Open the lighthouse", "Resolve the lighthouse"])
+  bow_early(tab)
+  tab.reload()
+  expect text_of(tab, ".spoken").starts_with("It was aboard the last train")
+  bow_early(tab)
+  expect text_of(tab, ".best") == "Your best hat: 51p"
+  expect tab.texts(css(".book small"))
+    == ["2 of 15 answers found", "0 of 15 answers found", "0 of 15 answers found"]
 }

@@ -1,0 +1,32 @@
+// What's kept from one evening to the next.
+import json { Json }
+import ./rules/corner { Corner }
+import ./rules/tale { Thread, most_clues }
+import ./words/book { Book }
+
+pub const answers_in_a_tale = Thread.all.size * (most_clues + 1)
+
+// `found` names each answer that has been told, as in "palace/gold/2".
+pub data Repertoire { best_hat: Int = 0, found: List<Text> = [] }
+pub Repertoire is Json
+
+pub fn Repertoire.add(edit self, told: Book, corner: Corner) {
+  claim @best_hat == max(old @best_hat, corner.hat)
+  claim every name in old @found { @found.has(name) }
+
+  @best_hat = max(@best_hat, corner.hat)
+  for beat in corner.tale.beats {
+    :answer(answer) = beat else continue
+    name = "{told.name}/{answer.thread.name}/{answer.depth}"
+    if not @found.has(name) { @found.push(name) }
+  }
+}
+
+pub fn Repertoire.found_in(self, told: Book) -> Int {
+  @found.count(name => name.starts_with("{told.name}/"))
+}
+
+// This is the tale that a visit begins with.
+pub fn Repertoire.least_told(self) -> Book {
+  Book.all.min_by(told => @found_in(told)) else panic("there's always a tale")
+}
