@@ -1,6 +1,6 @@
 @import "stet/look";
 
-@palette { color: #ffc857 }
+@palette { color: #8a5fd0 }
 
 :root {
   --font-heading: "Iowan Old Style", "Palatino Linotype", Palatino, Georgia, "Liberation Serif", serif;

@@ -3,8 +3,11 @@ import ../game
 import ../repertoire { answers_in_a_tale }
 import ../words/book { Book }
 import ../words/verdict
+import ./takings { Takings }
 
 pub view Ending() {
+  var is_counting = false
+
   <section class="ending" aria-label="The end of the evening">
     <div class="verdict">
       <h2>"{game.corner.hat}p buys {verdict.supper_for(game.corner.hat).label}."</h2>
@@ -17,9 +20,11 @@ pub view Ending() {
       for choice in Book.all { <BookButton choice={choice}/> }
       <footer>
         <button class="small" on.click={game.start_over()}>"Try this crowd again"</button>
+        <button class="small" on.click={@is_counting = true}>"Count the hat"</button>
         <p class="best">"Your best hat: {game.kept.best_hat}p"</p>
       </footer>
     </div>
+    if @is_counting { <Takings on.close={@is_counting = false}/> }
   </section>
 }
 
