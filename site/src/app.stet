@@ -1,6 +1,8 @@
+import icons { Icon }
 import widgets/dialog
 import ./game
 import ./rules/corner { ring_size }
+import ./sound
 import ./views/caption { Caption }
 import ./views/deck { Deck }
 import ./views/ending { Ending }
@@ -12,6 +14,14 @@ view Page() {
     <header>
       <h1>"For Those Just Joining Us"</h1>
       <Figures/>
+      <button
+        class="ghost icon"
+        aria-label="Sound"
+        aria-pressed={sound.is_on}
+        on.click={sound.toggle()}
+      >
+        <Icon name={if sound.is_on { icons.volume_2 } else { icons.volume_x }}/>
+      </button>
     </header>
     <section class="stage" aria-label="The street corner">
       <Theater/>

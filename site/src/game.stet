@@ -7,6 +7,8 @@ import ./rules/evening { Evening }
 import ./rules/report { Report }
 import ./rules/tale { Move }
 import ./scene/stage { Stage }
+import ./sound
+import ./tune
 import ./words/book { Book }
 import ./words/verdict
 
@@ -90,6 +92,7 @@ fn show_change(before: Corner) {
   @latest = report.between(before, @corner)
   @staging.cue(@corner)
   @considered = none
+  sound.play(tune.notes_for(@latest))
 }
 
 pub fn animate(seconds: F64, is_still: Bool) {
