@@ -13,9 +13,16 @@
   --ink: #241a2e;
   --faint: #bfb2d1;
   --brass: #ffd166;
-}
 
-body { background: var(--night) }
+  /* The look's dialogs and buttons take their colors from these. */
+  --background: #191325;
+  --popover: #261d36;
+  --card: #261d36;
+  --secondary: #372b4c;
+  --accent: #372b4c;
+  --muted: #372b4c;
+  --border: #4a3c63;
+}
 
 /* These match scene/emblem.stet. */
 .thread-love { --thread: #ff8fa8 }
@@ -31,7 +38,9 @@ body { background: var(--night) }
     "stage aside" minmax(0, 1fr)
     "deck deck" auto / minmax(0, 1fr) 20rem;
   gap: 0.7rem;
-  height: clamp(42rem, 100dvh, 62rem);
+
+  /* In a tall window, this keeps the street wider than it's high. */
+  height: clamp(40rem, min(100dvh, (100vw - 23rem) / 1.35 + 23rem), 64rem);
   max-width: 100rem;
   margin: auto;
   outline: none;

@@ -9,9 +9,17 @@ import ./views/ending { Ending }
 import ./views/sidebar { Sidebar }
 import ./views/theater { Theater }
 
+// On a phone, the buttons that end and begin an evening are a long way below the street.
+task return_to_street {
+  restart on game.corner.is_over
+
+  await next_draw()
+  Window.scroll_into_view("top")
+}
+
 view Page() {
   <main class="game" class.over={game.corner.is_over} tabindex="-1">
-    <header>
+    <header id="top">
       <h1>"For Those Just Joining Us"</h1>
       <Figures/>
       <button

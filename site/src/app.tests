@@ -1,5 +1,5 @@
 import test_tabs { css, wait }
-import ./helpers { open_corner }
+import ./helpers { bow_early, figures, open_corner, six_beats, tell }
 
 with test_tabs
 
@@ -17,4 +17,35 @@ test "the sound can be turned off, and stays off" {
   tab.click("Sound")
   tab.reload()
   expect tab.attribute("Sound", "aria-pressed") == "false"
+}
+
+test "the page fits a phone, and the bow brings the street back into view" {
+  tab = open_corner()
+  tab.resize(360, 640)
+  tell(tab, six_beats)
+  expect not tab.overflows_horizontally(css("html"))
+  bow_early(tab)
+  wait(1s)
+  expect not tab.overflows_horizontally(css("html"))
+  expect tab.bounding_box(css("canvas")).y >= 0.0
+}
+
+test "the street keeps its size as the cards change" {
+  tab = open_corner()
+  tab.resize(each(900, 1280), 760)
+  before = tab.bounding_box(css("canvas"))
+  tell(tab, six_beats)
+  expect tab.bounding_box(css("canvas")) == before
+}
+
+test "a crowd number that makes no sense still brings a crowd" {
+  tab = open_corner()
+  tab.visit("/?crowd={each("", "pie", "-3", "9007199254740993", "99999999999999999999")}")
+  tell(tab, ["Open the lighthouse"])
+  expect figures(tab) == ["15", "4 of 6", "0p"]
+}
+
+test "nothing that's clicked at random breaks the page" {
+  set_time_limit(120s)
+  open_corner().run_random_steps(60)
 }

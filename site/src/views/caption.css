@@ -11,13 +11,12 @@
 }
 
 p { margin: 0; text-wrap: balance }
-.spoken { font: 1.25rem/1.3 var(--font-heading); animation: appear 0.5s }
+.spoken { font: clamp(1.02rem, 1.6vw, 1.25rem)/1.3 var(--font-heading); animation: appear 0.5s }
 .outcome { font-size: 0.82rem; color: #6b5646 }
 
 @keyframes appear { from { opacity: 0 } }
 
 @media (max-width: 52rem) {
   .caption { min-height: 8.2rem; padding-inline: 0.7rem }
-  .spoken { font-size: 1.02rem }
   .outcome { font-size: 0.75rem }
 }

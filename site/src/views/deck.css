@@ -45,23 +45,26 @@ small { display: block; font-size: 0.72rem; font-weight: 400; line-height: 1.2; 
 }
 
 .choice > * { pointer-events: none }
+.choice small span { white-space: nowrap }
 .choice b { font-size: 0.88rem; font-weight: 600 }
 .choice:hover:enabled { border-color: var(--thread, var(--brass)); background: var(--edge) }
+.open .choice:not(:hover) { background: color-mix(in oklab, var(--thread) 14%, var(--raised)) }
 .open .choice { flex-flow: row; justify-content: space-between; text-align: right }
 .choice.ready, .choice.ready:hover:enabled { background: var(--brass); color: var(--ink) }
 .ready small { color: inherit }
 
-@media (max-width: 68rem) {
-  .open .choice { flex-flow: column; justify-content: center; text-align: center }
-}
-
-/* On a phone, each card is a row. */
-@media (max-width: 52rem) {
-  .deck { grid-template-columns: minmax(0, 1fr); gap: 0.3rem }
-  article { flex-direction: row; min-height: 3.7rem; padding: 0.25rem }
+/* Where six columns won't fit, each card is a row. */
+@media (max-width: 77rem) {
+  .deck { grid-template-columns: repeat(2, minmax(0, 1fr)); gap: 0.3rem }
+  article { flex-direction: row; min-height: 4rem; padding: 0.25rem }
   header { flex: 0 0 34%; gap: 0.3rem; font-size: 0.95rem }
-  h2 { font-size: 0.85rem }
+  h2 { font-size: 0.88rem }
   small { font-size: 0.66rem }
   .choice { padding-inline: 0.15rem }
+  .open .choice { flex-flow: column; justify-content: center; text-align: center }
   .truth { font-size: 0.88rem }
+}
+
+@media (max-width: 44rem) {
+  .deck { grid-template-columns: minmax(0, 1fr) }
 }

@@ -60,7 +60,11 @@ view Choice(verb: Str, subject: Str, move: Move) {
 
   <MoveButton move={move} aria-label="{verb} {subject}" aria-description={@hint}>
     <b>{verb}</b>
-    <small>{@hint}</small>
+    <small>
+      for i, part in @hint.split_text(", ").list() key i {
+        if i > 0 { ", " } <span>{part}</span>
+      }
+    </small>
   </MoveButton>
 }
 

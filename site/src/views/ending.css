@@ -13,7 +13,6 @@
 .verdict { display: grid; flex: 1 1 22rem; gap: 0.25rem }
 h2 { margin: 0; font: 700 1.6rem/1.1 var(--font-heading); color: var(--brass) }
 p { margin: 0; font-size: 0.86rem; color: var(--faint) }
-.invitation { color: var(--paper) }
 
 .again { display: grid; flex: 1.3 1 30rem; grid-template-columns: repeat(3, minmax(0, 1fr)); gap: 0.45rem }
 h3 { grid-column: 1 / -1; margin: 0; font-size: 0.78rem; font-weight: 600; color: var(--faint) }

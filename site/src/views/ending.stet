@@ -13,7 +13,6 @@ pub view Ending() {
       <h2>"{game.corner.hat}p buys {verdict.supper_for(game.corner.hat).label}."</h2>
       <p>{verdict.next_goal(game.corner.hat)}</p>
       <p class="tally">{verdict.tally(game.corner)}</p>
-      <p class="invitation">"Tap a lit window to read the story that went home there."</p>
     </div>
     <div class="again">
       <h3>"Tomorrow evening, to a new crowd"</h3>

@@ -40,7 +40,8 @@ test "a teller who bows before the first beat goes hungry" {
   tab = open_corner()
   bow_early(tab)
   expect text_of(tab, ".verdict h2") == "0p buys a good long look at the bakery."
-  expect text_of(tab, ".outcome") == "There was no ring to pass the hat to."
+  expect text_of(tab, ".outcome")
+    == "There was no ring to pass the hat to. Tap a lit window to read the story told there."
 }
 
 test "the same crowd can be tried again, from a clean start" {

@@ -17,7 +17,10 @@ pub fn reactions(report: Report) -> Text {
 }
 
 pub fn outcome(corner: Corner, report: Report) -> Text {
-  if corner.is_over { return last_hat(corner, report) }
+  if corner.is_over {
+    return "{last_hat(corner, report)} Tap a lit window to read the story told there."
+  }
+
   beat = report.beat else return "A few people have stopped. Open a mystery to hold them."
   var sentences: List<Text> = [if beat == :hat { takings(report) } else { heard_by(report) }]
   for departure in Departure.all {
