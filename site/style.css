@@ -15,13 +15,13 @@
   --brass: #ffd166;
 
   /* The look's dialogs and buttons take their colors from these. */
-  --background: #191325;
-  --popover: #261d36;
-  --card: #261d36;
-  --secondary: #372b4c;
-  --accent: #372b4c;
-  --muted: #372b4c;
-  --border: #4a3c63;
+  --background: light-dark(#fff, #191325);
+  --popover: light-dark(#fff, #261d36);
+  --card: light-dark(#fff, #261d36);
+  --secondary: light-dark(#fff, #372b4c);
+  --accent: light-dark(#fff, #372b4c);
+  --muted: light-dark(#fff, #372b4c);
+  --border: light-dark(#fff, #4a3c63);
 }
 
 /* These match scene/emblem.stet. */

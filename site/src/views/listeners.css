@@ -9,7 +9,8 @@ h2.group, h3 { margin: 0 0 0.3rem; font-size: 0.76rem; font-weight: 600; color: 
 .people small { min-width: 4.6rem; text-align: right }
 
 .listener { display: grid; gap: 0.5rem }
-header { display: flex; align-items: start; justify-content: space-between }
+header { display: flex; align-items: start }
+header div { flex: 1 }
 header h2 { margin: 0; font: 700 1.4rem/1.1 var(--font-heading); color: var(--brass) }
 p { margin: 0 }
 .summary { font-size: 0.82rem }

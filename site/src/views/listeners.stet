@@ -41,6 +41,13 @@ pub view ListenerCard(id: Int) {
         <h2>{person.name}</h2>
         <small>"A {person.trade.label}, and a fan of {person.fancy.label.lower_ascii()}"</small>
       </div>
+      <button
+        class="ghost icon"
+        aria-label="Next listener"
+        on.click={game.select((id + 1) % game.corner.crowd.size)}
+      >
+        <Icon name={icons.chevron_right}/>
+      </button>
       <button class="ghost icon" aria-label="Back to everyone" on.click={game.select(none)}>
         <Icon name={icons.x}/>
       </button>

@@ -17,7 +17,7 @@ pub view Sidebar() {
     >
       view label(pane) { {pane.label} }
     </tabs.Tabs>
-    <tabs.Panel id="panes" class="pane" key={(game.pane, game.selected)}>
+    <tabs.Panel id="panes" class="pane" key={(game.pane, game.selected is none)}>
       match game.pane {
         :guide => <Guide/>
         :crowd => if game.selected is some(id) { <ListenerCard id={id}/> } else { <ListenerList/> }

@@ -56,3 +56,13 @@ test "the tale's pane has each line as it was spoken" {
 
   expect tab.texts(css(".transcript p")) == spoken
 }
+
+test "a keyboard can step through everyone, and round to the first again" {
+  tab = open_corner()
+  tell(tab, ["The crowd", "Little Mo"])
+  tab.focus("Next listener")
+  tab.press("enter")
+  expect text_of(tab, ".listener h2") == "Mr. Pomfret"
+  tab.press("enter")
+  expect text_of(tab, ".listener h2") == "Hobbs"
+}

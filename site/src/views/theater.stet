@@ -69,14 +69,19 @@ action tap(id: Int?) {
   if id is not none { Window.scroll_into_view("sidebar") }
 }
 
+// Tapping the picture is a shortcut. The sidebar's list does the same job for a keyboard.
 pub view Theater() {
-  <div class="theater" class.tappable={@is_over_someone}>
+  <div
+    class="theater"
+    class.tappable={@is_over_someone}
+    role="presentation"
+    on.pointermove={@is_over_someone = listener_under(event) is not none}
+    on.click={tap(listener_under(event))}
+  >
     <canvas
       role="img"
       aria-label="The street. Everyone in it is also listed under The crowd."
       on.mount={await animate(element)}
-      on.pointermove={@is_over_someone = listener_under(event) is not none}
-      on.click={tap(listener_under(event))}
     ></canvas>
   </div>
 }
