@@ -7,7 +7,7 @@
   --radius: 8px;
   --night: #191325;
   --panel: #261d36;
-  --raised: #372b4c;
+  --raised: #342848;
   --edge: #4a3c63;
   --paper: #fdf3dc;
   --ink: #241a2e;
@@ -18,9 +18,9 @@
   --background: light-dark(#fff, #191325);
   --popover: light-dark(#fff, #261d36);
   --card: light-dark(#fff, #261d36);
-  --secondary: light-dark(#fff, #372b4c);
-  --accent: light-dark(#fff, #372b4c);
-  --muted: light-dark(#fff, #372b4c);
+  --secondary: light-dark(#fff, #342848);
+  --accent: light-dark(#fff, #342848);
+  --muted: light-dark(#fff, #342848);
   --border: light-dark(#fff, #4a3c63);
 }
 
