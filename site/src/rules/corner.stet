@@ -1,9 +1,9 @@
 // The street corner: the tale so far, everyone who has stopped to hear it, and the hat.
 import ./listener { Listener }
 import ./person { Person }
-import ./tale { Beat, Move, Tale, Thread }
+import ./tale { Beat, Move, Tale, Thread, is_answered }
 
-// The lamplighter clears the street after this many beats.
+// Night falls after this many beats.
 pub const most_beats = 16
 
 // It takes this many listeners to make a ring.
@@ -43,6 +43,10 @@ spec fn knows_only_their_part(listener: Listener, beats: [Beat]) -> Bool {
 pub fn Corner.new() -> Corner { Corner {} }
 
 pub fn Corner.beats_left(self) -> Int { most_beats - @tale.beats.size }
+
+pub fn Corner.has_more_to_tell(self) -> Bool {
+  @beats_left() > 0 and Thread.all.any(thread => not is_answered(@tale.beats, thread))
+}
 
 // Someone who has only just stopped isn't part of the ring until they've stayed through a beat.
 pub fn Corner.ring(self) -> Int {

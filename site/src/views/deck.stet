@@ -87,12 +87,13 @@ view MoveButton(move: Move, children: view(), ...button) {
 view HatCard() {
   live on_offer = game.corner.on_offer()
   live is_late = game.corner.beats_left() == 0
+  live is_told = not game.corner.has_more_to_tell()
   live has_ring = game.corner.has_ring()
 
   <article class="hat">
     <MoveButton
       move={:pass_hat}
-      class.ready={@has_ring and @on_offer > 0 and not @is_late}
+      class.ready={@has_ring and @on_offer > 0 and not @is_told}
       aria-label="Pass the hat"
     >
       <b>"Pass the hat"</b>
@@ -106,7 +107,7 @@ view HatCard() {
         }
       </small>
     </MoveButton>
-    <button class="choice" class.ready={@is_late} aria-label="Take a bow" on.click={ask_to_bow()}>
+    <button class="choice" class.ready={@is_told} aria-label="Take a bow" on.click={ask_to_bow()}>
       <b>"Take a bow"</b>
       <small>
         if @has_ring { "end, and collect {@on_offer}p" } else { "end, with no last hat" }
@@ -118,10 +119,8 @@ view HatCard() {
 action ask_to_bow() {
   skip if running
 
-  beats_left = game.corner.beats_left()
-  has_more_to_tell = Thread.all.any(thread => not is_answered(game.corner.tale.beats, thread))
-  if beats_left > 0 and has_more_to_tell {
-    detail = "You still have {beats_left.with_noun("beat", "beats")}."
+  if game.corner.has_more_to_tell() {
+    detail = "You still have {game.corner.beats_left().with_noun("beat", "beats")}."
     if not await dialog.confirm(
       "End the tale here?",
       detail: detail,

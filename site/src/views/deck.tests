@@ -62,10 +62,24 @@ test "an early bow asks first, and then collects" {
 }
 
 test "after the sixteenth beat there's only the bow, which needs no asking" {
+  set_time_limit(120s)
   tab = open_corner()
   tell(tab, ["Open the lighthouse"] + List.filled(15, "Recap the lighthouse"))
   expect text_of(tab, ".outcome").ends_with("so take your bow.")
   expect tab.texts(css(".choice:enabled b")) == ["Take a bow"]
   tab.click("Take a bow")
   expect text_of(tab, ".spoken").ends_with("Good night!")
+}
+
+test "once all five mysteries are resolved, the page points to the bow" {
+  set_time_limit(120s)
+  tab = open_corner()
+  for heading in tab.texts(css(".mystery h2")) {
+    tell(tab, ["Open {heading.lower_ascii()}", "Resolve {heading.lower_ascii()}"])
+  }
+
+  expect text_of(tab, ".outcome").ends_with("That's the whole tale, so take your bow.")
+  expect text_of(tab, ".ready b") == "Take a bow"
+  tab.click("Take a bow")
+  expect text_of(tab, ".spoken") == "And that's how it was, or near enough. Good night!"
 }

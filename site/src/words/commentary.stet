@@ -31,7 +31,11 @@ pub fn outcome(corner: Corner, report: Report) -> Text {
     sentences.push("{who} {how_they_left(departure)}.")
   }
 
-  if corner.beats_left() == 0 { sentences.push("Here's the lamplighter, so take your bow.") }
+  if not corner.has_more_to_tell() {
+    reason = if corner.beats_left() == 0 { "The light has gone" } else { "That's the whole tale" }
+    sentences.push("{reason}, so take your bow.")
+  }
+
   sentences.join(" ")
 }
 
