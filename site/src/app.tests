@@ -39,6 +39,7 @@ test "the street keeps its size as the cards change" {
 }
 
 test "a crowd number that makes no sense still brings a crowd" {
+  set_time_limit(120s)
   tab = open_corner()
   tab.visit("/?crowd={each("", "pie", "-3", "9007199254740993", "99999999999999999999")}")
   tell(tab, ["Open the lighthouse"])

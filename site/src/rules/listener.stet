@@ -52,7 +52,9 @@ pub fn Listener.cares_about(self, thread: Thread) -> Bool {
 }
 
 pub fn Listener.waiting_for(self) -> List<Thread> {
-  claim every thread in result { @cares_about(thread) }
+  claim every thread: Thread {
+    result.has(thread) == (@cares_about(thread) and not is_answered(@heard, thread))
+  }
 
   Thread.all.filter(thread => is_pending(@heard, thread))
 }

@@ -46,6 +46,8 @@ pub fn Beat.answers(self, thread: Thread) -> Bool {
 pub fn is_asked(beats: [Beat], thread: Thread) -> Bool { beats.any(beat => beat.asks(thread)) }
 
 pub fn is_answered(beats: [Beat], thread: Thread) -> Bool {
+  claim result == any depth: Depth { beats.has(:answer(Answer { thread, depth })) }
+
   beats.any(beat => beat.answers(thread))
 }
 

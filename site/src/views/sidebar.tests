@@ -30,6 +30,10 @@ test "the list has everyone, and someone who left early already has a story" {
   ]
   expect text_of(tab, ".people:last-of-type .name") == "Mr. Pomfret"
 
+  // Only the six who heard the lighthouse opened, and are still here, are waiting for anything.
+  expect tab.count(css(".people:first-of-type .sign")) == 6
+  expect tab.count(css(".people:first-of-type .sign.thread-ghost")) == 6
+
   tab.click("Mr. Pomfret")
   expect text_of(tab, ".summary")
     == "Heard beats 1 to 4, and ran out of time. Gave nothing, from a purse of 24p."

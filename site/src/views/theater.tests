@@ -1,7 +1,7 @@
 // These read pixels back from the canvas. Hobbs is the first to arrive, so he stands on the chalk
 // mark to the teller's left, and Old Kit is the fifth, at the ring's left end.
 import test_tabs { BrowserTab, css, wait }
-import ../helpers { open_corner, six_beats, tell }
+import ../helpers { bow_early, open_corner, six_beats, tell }
 
 with test_tabs
 
@@ -14,13 +14,18 @@ const brass = "ffd166"
 const pleased = "b8f0c0"
 const puzzled = "ffab98"
 
+// Returns the color at a point that's `right` units from a fraction of the width from the middle.
+fn color_at(tab: BrowserTab, across: F64, right: F64, y: F64) -> Text {
+  box = tab.bounding_box(css("canvas"))
+  pixels = box.height / 480.0
+  color = tab.color_at(css("canvas"), box.width * (0.5 + across) + right * pixels, y * pixels)
+  "{color.r.hex(2)}{color.g.hex(2)}{color.b.hex(2)}"
+}
+
 // Returns the color at a point that's measured from someone's feet, in the figure's own units.
 fn color_by(tab: BrowserTab, feet: (F64, F64), right: F64, up: F64) -> Text {
-  box = tab.bounding_box(css("canvas"))
-  (pixels, size) = (box.height / 480.0, 0.86 + (feet.1 - 230.0) / 1000.0)
-  x = box.width * (0.5 + feet.0) + right * size * pixels
-  color = tab.color_at(css("canvas"), x, (feet.1 - up * size) * pixels)
-  "{color.r.hex(2)}{color.g.hex(2)}{color.b.hex(2)}"
+  size = 0.86 + (feet.1 - 230.0) / 1000.0
+  color_at(tab, feet.0, right * size, feet.1 - up * size)
 }
 
 test "a scarf shows a favorite, and a bubble shows only the questions that were heard" {
@@ -61,4 +66,40 @@ test "with reduced motion, people are in their places at once" {
   tab.set_reduced_motion(true)
   tell(tab, six_beats[..2])
   expect color_by(tab, old_kit, 7.0, 42.0) == ghost
+}
+
+test "the hat is empty until it has been passed" {
+  tab = open_corner()
+  tell(tab, six_beats)
+  expect color_at(tab, 0.0, 66.0, 453.0) == "120c1a"
+  tell(tab, ["Pass the hat"])
+  wait(2s)
+  expect color_at(tab, 0.0, 66.0, 453.0) != "120c1a"
+}
+
+test "the chalk marks turn gold when the sixth listener joins the ring" {
+  tab = open_corner()
+  tab.set_reduced_motion(true)
+  var is_gold = List<Bool>()
+  for choice in six_beats[..2] {
+    tell(tab, [choice])
+    blue = color_by(tab, hobbs, 28.7, 0.0)[4..].parse_digits(16) else panic("that's hex")
+    is_gold.push(blue < 120)
+  }
+
+  expect is_gold == [false, true]
+}
+
+test "the windows are lit in order of arrival, and only those who paid have a price on theirs" {
+  tab = open_corner()
+  tell(tab, six_beats)
+  bow_early(tab)
+  wait(4s)
+
+  // Fourteen came, so the first four windows of the middle floor are lit.
+  expect color_at(tab, -0.15, -30.0, 256.0) == "eab46c"
+  expect color_at(tab, -0.05, -30.0, 256.0) == "1c1730"
+
+  // Hobbs paid, and Mr. Pomfret, three windows along, didn't.
+  expect color_at(tab, -0.45, 30.0, 101.0) == brass and color_at(tab, -0.15, 30.0, 101.0) != brass
 }
