@@ -4,7 +4,8 @@ import ./sign { Sign }
 
 pub view Guide() {
   <p class="lead">
-    "You have {most_beats} beats to earn your supper. People keep arriving, and each knows only what they've heard."
+    "You have {most_beats} beats to earn your supper. "
+    "People keep arriving, and each knows only what they've heard."
   </p>
   <dl>
     <dt>"Open"</dt>
