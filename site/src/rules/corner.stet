@@ -31,6 +31,19 @@ pub type Corner {
   // The hat holds exactly what was put in it, which is exactly what left people's purses.
   claim @hat == @gifts.sum(gift => gift.pence)
   claim @hat == @crowd.sum(listener => listener.paid)
+  // No method, including one that's added later, can rewrite what has already happened.
+  claim every pub method {
+    @tale.beats.size >= old @tale.beats.size
+      and @tale.beats[..old @tale.beats.size] == old @tale.beats
+  }
+  claim every pub method {
+    @crowd.size >= old @crowd.size
+      and every id, before in old @crowd { carries_on(before, @crowd[id]) }
+  }
+  // Nobody is let in on a beat that was told before they stopped.
+  claim every pub method {
+    every id in old @crowd.size..@crowd.size { @crowd[id].missed >= old @tale.beats.size }
+  }
 
 // A listener has heard each beat from when they came until they left, and no other.
 spec fn knows_only_their_part(listener: Listener, beats: [Beat]) -> Bool {
@@ -40,7 +53,20 @@ spec fn knows_only_their_part(listener: Listener, beats: [Beat]) -> Bool {
     and (end == beats.size or not listener.is_present())
 }
 
-pub fn Corner.new() -> Corner { Corner {} }
+// They're the same person, who stopped at the same time. A payment is final, and so is leaving.
+spec fn carries_on(before: Listener, after: Listener) -> Bool {
+  after.person == before.person
+    and after.missed == before.missed
+    and after.heard.size >= before.heard.size
+    and (before.paid == 0 or after.paid == before.paid)
+    and (before.is_present() or after == before)
+}
+
+pub fn Corner.new() -> Corner {
+  claim result.tale.beats.is_empty() and result.crowd.is_empty() and not result.is_over
+
+  Corner {}
+}
 
 pub fn Corner.beats_left(self) -> Int { most_beats - @tale.beats.size }
 
@@ -75,14 +101,25 @@ pub fn Corner.beat_for(self, move: Move) -> Beat? {
 pub fn Corner.welcome(edit self, person: Person) {
   claim self == Corner { ..old self, crowd: @crowd }
   claim @crowd.size == old @crowd.size + 1 and @crowd[..old @crowd.size] == old @crowd
+  claim has_just_stopped(@crowd[old @crowd.size], person, @tale)
 
   @crowd.push(Listener(person, @tale.beats.size))
+}
+
+// A newcomer has missed all of the tale so far, and has heard nothing and paid nothing.
+pub spec fn has_just_stopped(listener: Listener, person: Person, tale: Tale) -> Bool {
+  listener.person == person
+    and listener.missed == tale.beats.size
+    and listener.heard.is_empty()
+    and listener.paid == 0
+    and listener.is_present()
 }
 
 // Makes the move, if it can be made, and returns the beat that the street heard.
 pub fn Corner.play(edit self, move: Move) -> Beat? {
   claim result == (old self).beat_for(move)
   claim if result is none { self == old self }
+  claim if result is some(beat) { @tale.beats == old @tale.beats + [beat] and not @is_over }
   claim if result == :hat { old @ring() >= ring_size }
   claim @hat == old @hat + if result == :hat { (old self).on_offer() } else { 0 }
 
@@ -118,6 +155,12 @@ pub fn Corner.bow(edit self) {
   claim @hat
     == old @hat
       + if not old @is_over and old @ring() >= ring_size { (old self).on_offer() } else { 0 }
+
+  // A bow isn't a beat, so all that it can do to a listener is take their gift.
+  claim @crowd.size == old @crowd.size
+  claim every id, before in old @crowd {
+    @crowd[id] == before or @crowd[id] == after_paying(before)
+  }
 
   if not @is_over and @has_ring() { @collect() }
   @is_over = true

@@ -19,6 +19,17 @@ test "each listener has heard from when they came until they left" {
   expect corner.crowd[1].heard == [:recap(:love), clue(:love, 0), answer(:love, 1)]
 }
 
+test "a newcomer has heard nothing, however late they stop, and then hears the next beat" {
+  told = each(0..16)
+  moves = [Move.open(:love)] + List.filled(15, Move.recap(:love))
+  var corner = corner_with(0)
+  play_all(edit corner, moves[..told])
+  corner.welcome(someone())
+  expect corner.crowd[0].missed == told and corner.crowd[0].heard.is_empty()
+  play_all(edit corner, [:open(:gold)])
+  expect corner.crowd[0].heard == [Beat.opening(:gold)]
+}
+
 test "the hat needs six who have stayed through a beat" {
   var corner = corner_with(5)
   play_all(edit corner, [:open(:love)])
