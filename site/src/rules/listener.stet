@@ -37,10 +37,17 @@ pub type Listener {
   // Nobody stays longer than they can spare, or gives more than they have.
   claim @heard.size <= @person.spare_time
   claim @paid <= @person.trade.purse
+  // Curiosity and confusion move only when a beat is heard, so nothing else can send them home.
+  claim every pub method {
+    if @heard == old @heard {
+      @curiosity == old @curiosity and @confusion == old @confusion
+    }
+  }
 
 pub fn Listener.new(person: Person, missed: Size) -> Listener {
   claim result.person == person and result.missed == missed
   claim result.heard.is_empty() and result.paid == 0 and result.is_present()
+  claim result.curiosity == 5 and result.confusion == 0
 
   Listener { person, missed }
 }
@@ -56,13 +63,25 @@ pub fn Listener.waiting_for(self) -> List<Thread> {
     result.has(thread) == (@cares_about(thread) and not is_answered(@heard, thread))
   }
 
+  claim result.size == @loose_ends()
+
   Thread.all.filter(thread => is_pending(@heard, thread))
+}
+
+// Counts the questions that they've heard, and whose answers they haven't.
+spec fn Listener.loose_ends(self) -> Int {
+  Thread.all.count(thread => @cares_about(thread) and not is_answered(@heard, thread))
 }
 
 pub fn Listener.time_left(self) -> Int { @person.spare_time - @heard.size }
 
 // Returns why they've gone, or none if they're still here.
 pub fn Listener.departure(self) -> Departure? {
+  // The reason that's given is a true one.
+  claim if result == :confused { @confusion >= @person.trade.patience }
+  claim if result == :incurious { @curiosity == 0 }
+  claim if result == :out_of_time { @heard.size == @person.spare_time }
+
   if @confusion >= @person.trade.patience { return :confused }
   if @curiosity == 0 { return :incurious }
   if @time_left() == 0 { return :out_of_time }
@@ -70,7 +89,8 @@ pub fn Listener.departure(self) -> Departure? {
 }
 
 pub fn Listener.is_present(self) -> Bool {
-  claim result == (@curiosity > 0 and @confusion < @person.trade.patience and @time_left() > 0)
+  claim result
+    == (@curiosity > 0 and @confusion < @person.trade.patience and @heard.size < @person.spare_time)
 
   @departure() is none
 }
@@ -79,6 +99,20 @@ pub fn Listener.reaction_to(self, beat: Beat) -> Reaction {
   claim if beat is :answer(answer) {
     result == if @cares_about(answer.thread) { Reaction.thrilled } else { Reaction.baffled }
   }
+
+  claim if beat is :clue(clue) {
+    result == if @cares_about(clue.thread) { Reaction.intrigued } else { Reaction.lost }
+  }
+
+  claim if beat is :recap(thread) {
+    result == if @cares_about(thread) { Reaction.bored } else { Reaction.caught_up }
+  }
+
+  claim if beat is :opening(_) {
+    result == if @loose_ends() >= 3 { Reaction.swamped } else { Reaction.hooked }
+  }
+
+  claim if beat == :hat { result == :restless }
 
   match beat {
     :opening(_) => if @waiting_for().size < most_questions { :hooked } else { :swamped }
@@ -96,6 +130,22 @@ pub fn Listener.hear(edit self, beat: Beat) {
 
   // Only a beat about a question that they've heard, now or earlier, makes them more curious.
   claim if @curiosity > old @curiosity { beat.thread() is some(thread) and @cares_about(thread) }
+
+  // Their mind moves by the reaction that the page shows for them, and by no other.
+  spec felt = (old self).reaction_to(beat)
+  spec relish = if felt.curiosity > 0 and beat.thread() == (old @person).fancy { 1 } else { 0 }
+  claim if (old self).is_present() {
+    wandering = if @loose_ends() == 0 { 2 } else { 0 }
+    @curiosity == max(0, min(old @curiosity + felt.curiosity + relish - wandering, 10))
+      and @confusion == max(0, old @confusion + felt.confusion)
+  }
+
+  // A clue or an answer confuses them just when they missed its question.
+  claim if (old self).is_present()
+      and beat is :clue(_) | :answer(_)
+      and beat.thread() is some(thread) {
+    (@confusion > old @confusion) == not @cares_about(thread)
+  }
 
   if not @is_present() { return }
   reaction = @reaction_to(beat)

@@ -14,6 +14,13 @@ test "a listener waits for each question that they heard, until it's answered" {
   expect having_heard(listener.heard + [answer(:beast, 0)]).waiting_for() == [:crime, :gold]
 }
 
+test "a question that has had its answer no longer counts toward swamping them" {
+  three: List<Beat> = [:opening(:love), :opening(:crime), :opening(:gold)]
+  expect having_heard(three[..2]).reaction_to(:opening(:ghost)) == :hooked
+  expect having_heard(three).reaction_to(:opening(:ghost)) == :swamped
+  expect having_heard(three + [answer(:love, 0)]).reaction_to(:opening(:ghost)) == :hooked
+}
+
 test "a recap clears up confusion, and bores those who didn't need it" {
   lost = having_heard([clue(:love, 0)])
   expect (lost.curiosity, lost.confusion) == (3, 1)
