@@ -1,7 +1,7 @@
 // One listener's mind. It's given each beat that they hear and nothing else, so it can't know what
 // was said before they came, or what anyone else is thinking.
 import ./person { Person }
-import ./tale { Beat, Depth, Thread, depth_of, is_answered, is_asked, is_pending }
+import ./tale { Answer, Beat, Clue, Depth, Thread, depth_of, is_answered, is_asked, is_pending }
 
 pub const most_curiosity = 10
 const first_curiosity = 5
@@ -37,6 +37,12 @@ pub type Listener {
   // Nobody stays longer than they can spare, or gives more than they have.
   claim @heard.size <= @person.spare_time
   claim @paid <= @person.trade.purse
+  // Whoever has paid has heard some question and its answer.
+  claim if @paid > 0 {
+    any thread: Thread { is_asked(@heard, thread) and is_answered(@heard, thread) }
+  }
+  // Nobody pays twice, or gets their money back.
+  claim every pub method { old @paid == 0 or @paid == old @paid }
   // Curiosity and confusion move only when a beat is heard, so nothing else can send them home.
   claim every pub method {
     if @heard == old @heard {
@@ -182,8 +188,27 @@ pub fn Listener.offer(self) -> Size {
     any thread: Thread { @cares_about(thread) and is_answered(@heard, thread) }
   }
 
+  // No other answer adds to the offer, and nor does a clue that they missed.
+  claim if @paid == 0 and @is_present() {
+    earned = Thread.all.sum(thread => price_in_guide(self, thread))
+    result == max(0, min(earned - @confusion, @person.trade.purse))
+  }
+
   if @paid > 0 or not @is_present() { return 0 }
   (Thread.all.sum(thread => @worth_of(thread)) - @confusion).clamp(0, @person.trade.purse)
+}
+
+// What the page's guide promises for one mystery. It shares nothing with `worth_of`, on purpose.
+spec fn price_in_guide(listener: Listener, thread: Thread) -> Int {
+  heard = listener.heard
+  has_question = heard.has(:opening(thread)) or heard.has(:recap(thread))
+  has_answer = any depth: Depth { heard.has(:answer(Answer { thread, depth })) }
+  if not has_question or not has_answer { return 0 }
+
+  has_first = heard.has(:clue(Clue { thread, index: 0 }))
+  has_second = heard.has(:clue(Clue { thread, index: 1 }))
+  plain = if has_first and has_second { 6 } else if has_first or has_second { 3 } else { 1 }
+  if thread == listener.person.fancy { 2 * plain } else { plain }
 }
 
 // Returns what they gave. Someone who gives nothing hasn't paid, and may yet.

@@ -61,6 +61,14 @@ test "a favorite doubles the offer, confusion lowers it, and the purse limits it
   expect having_heard(treasure, trade: :child).offer() == 3
 }
 
+test "an answer whose question they missed adds nothing, even once another has earned something" {
+  earned: List<Beat> = [:opening(:love), clue(:love, 0), clue(:love, 1), answer(:love, 2)]
+
+  // The recap undoes the confusion that the stray answer caused.
+  listener = having_heard(earned + [answer(:gold, 0), :recap(:crime)])
+  expect listener.confusion == 0 and listener.offer() == 6
+}
+
 test "someone who has paid gives no more, but someone who gave nothing may" {
   var listener = having_heard([:opening(:love), :opening(:gold)])
   expect listener.pay() == 0
