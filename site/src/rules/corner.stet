@@ -76,6 +76,9 @@ pub fn Corner.has_more_to_tell(self) -> Bool {
 
 // Someone who has only just stopped isn't part of the ring until they've stayed through a beat.
 pub fn Corner.ring(self) -> Int {
+  claim result
+    == @crowd.count(listener => listener.is_present() and listener.missed < @tale.beats.size)
+
   @crowd.count(listener => listener.is_present() and not listener.heard.is_empty())
 }
 
@@ -93,6 +96,9 @@ pub fn Corner.on_offer(self) -> Int { @crowd.sum(listener => listener.offer()) }
 
 // Returns the beat that this move would add, or none if it can't be made now.
 pub fn Corner.beat_for(self, move: Move) -> Beat? {
+  spec is_allowed = not @is_over and @tale.beats.size < 16 and (move != :pass_hat or @ring() >= 6)
+  claim result == if is_allowed { @tale.beat_for(move) } else { none }
+
   if @is_over or @beats_left() == 0 { return none }
   if move == :pass_hat and not @has_ring() { return none }
   @tale.beat_for(move)
@@ -152,14 +158,13 @@ spec fn after_paying(listener: Listener) -> Listener {
 pub fn Corner.bow(edit self) {
   claim @is_over and @tale == old @tale
   claim if old @is_over { self == old self }
-  claim @hat
-    == old @hat
-      + if not old @is_over and old @ring() >= ring_size { (old self).on_offer() } else { 0 }
+  spec is_passed = not old @is_over and old @ring() >= 6
+  claim @hat == old @hat + if is_passed { (old self).on_offer() } else { 0 }
 
   // A bow isn't a beat, so all that it can do to a listener is take their gift.
   claim @crowd.size == old @crowd.size
   claim every id, before in old @crowd {
-    @crowd[id] == before or @crowd[id] == after_paying(before)
+    @crowd[id] == if is_passed { after_paying(before) } else { before }
   }
 
   if not @is_over and @has_ring() { @collect() }

@@ -25,6 +25,12 @@ pub type Move = open(Thread) | deepen(Thread) | recap(Thread) | resolve(Thread) 
 pub type Beat = opening(Thread) | clue(Clue) | recap(Thread) | answer(Answer) | hat
 
 pub fn Beat.thread(self) -> Thread? {
+  // Most of the other claims rest on this.
+  claim (result is none) == (self == :hat)
+  claim if self is :opening(thread) | :recap(thread) { result == thread }
+  claim if self is :clue(clue) { result == clue.thread }
+  claim if self is :answer(answer) { result == answer.thread }
+
   match self {
     :opening(thread) | :recap(thread) => thread
     :clue(clue) => clue.thread
@@ -43,7 +49,11 @@ pub fn Beat.answers(self, thread: Thread) -> Bool {
 
 // These work on any run of beats, so they serve for the whole tale and for one listener's part.
 
-pub fn is_asked(beats: [Beat], thread: Thread) -> Bool { beats.any(beat => beat.asks(thread)) }
+pub fn is_asked(beats: [Beat], thread: Thread) -> Bool {
+  claim result == (beats.has(:opening(thread)) or beats.has(:recap(thread)))
+
+  beats.any(beat => beat.asks(thread))
+}
 
 pub fn is_answered(beats: [Beat], thread: Thread) -> Bool {
   claim result == any depth: Depth { beats.has(:answer(Answer { thread, depth })) }
@@ -56,6 +66,10 @@ pub fn is_pending(beats: [Beat], thread: Thread) -> Bool {
 }
 
 pub fn depth_of(beats: [Beat], thread: Thread) -> Depth {
+  spec first = if beats.has(:clue(Clue { thread, index: 0 })) { 1 } else { 0 }
+  spec second = if beats.has(:clue(Clue { thread, index: 1 })) { 1 } else { 0 }
+  claim result == first + second
+
   [0, 1].count(index => beats.has(:clue(Clue { thread, index })))
 }
 
@@ -69,6 +83,23 @@ pub type Tale { pub readonly beats: List<Beat> = [] }
       }
     }
   }
+  // A mystery's clues come in order, once each, and the number told chooses its answer.
+  claim every at, beat in @beats {
+    if beat is :clue(clue) { clue.index == clues_told(@beats[..at], clue.thread) }
+  }
+  claim every at, beat in @beats {
+    if beat is :answer(answer) { answer.depth == clues_told(@beats[..at], answer.thread) }
+  }
+  claim every thread: Thread {
+    told = clues_told(@beats, thread)
+    told <= 2
+      and @beats.has(:clue(Clue { thread, index: 0 })) == (told >= 1)
+      and @beats.has(:clue(Clue { thread, index: 1 })) == (told >= 2)
+  }
+
+spec fn clues_told(beats: [Beat], thread: Thread) -> Int {
+  beats.count(beat => beat is :clue(clue) and clue.thread == thread)
+}
 
 pub fn Tale.new() -> Tale {
   claim result.beats.is_empty()
@@ -82,6 +113,16 @@ pub fn Tale.is_open(self, thread: Thread) -> Bool {
 
 // Returns the beat that this move would add, or none if the tale has no room for it.
 pub fn Tale.beat_for(self, move: Move) -> Beat? {
+  // A move is refused only when it would break one of the tale's rules.
+  claim (result is not none) == match move {
+    :open(thread) => not @beats.has(:opening(thread))
+    :deepen(thread) => is_pending(@beats, thread) and clues_told(@beats, thread) < 2
+    :recap(thread) | :resolve(thread) => is_pending(@beats, thread)
+    :pass_hat => true
+  }
+
+  claim if result is some(beat) { move_behind(beat) == move }
+
   match move {
     :open(thread) if not @beats.any(beat => beat.thread() == thread) => :opening(thread)
     :deepen(thread) if @is_open(thread) and depth_of(@beats, thread) < most_clues =>
@@ -91,6 +132,16 @@ pub fn Tale.beat_for(self, move: Move) -> Beat? {
       :answer(Answer { thread, depth: depth_of(@beats, thread) })
     :pass_hat => :hat
     else => none
+  }
+}
+
+spec fn move_behind(beat: Beat) -> Move {
+  match beat {
+    :opening(thread) => :open(thread)
+    :clue(clue) => :deepen(clue.thread)
+    :recap(thread) => :recap(thread)
+    :answer(answer) => :resolve(answer.thread)
+    :hat => :pass_hat
   }
 }
 
