@@ -21,7 +21,8 @@ pub type Corner {
 }
   claim @tale.beats.size <= most_beats
   claim every listener in @crowd { knows_only_their_part(listener, @tale.beats) }
-  // Each person pays at most once.
+  // Each person has one place in the crowd, and each place pays at most once.
+  claim @crowd.all_distinct(listener => listener.person.name)
   claim every later in 0..@gifts.size {
     every earlier in 0..later { @gifts[earlier].giver != @gifts[later].giver }
   }
@@ -105,6 +106,7 @@ pub fn Corner.beat_for(self, move: Move) -> Beat? {
 }
 
 pub fn Corner.welcome(edit self, person: Person) {
+  proved require every listener in @crowd { listener.person.name != person.name }
   claim self == Corner { ..old self, crowd: @crowd }
   claim @crowd.size == old @crowd.size + 1 and @crowd[..old @crowd.size] == old @crowd
   claim has_just_stopped(@crowd[old @crowd.size], person, @tale)

@@ -1,8 +1,8 @@
-import ./helpers { answer, clue, someone }
+import ./helpers { add_someone, answer, clue }
 
 fn corner_with(people: Int) -> Corner {
   var corner = Corner()
-  for _ in 0..people { corner.welcome(someone()) }
+  for _ in 0..people { add_someone(edit corner) }
   corner
 }
 
@@ -13,7 +13,7 @@ fn play_all(edit corner: Corner, moves: [Move]) {
 test "each listener has heard from when they came until they left" {
   var corner = corner_with(1)
   play_all(edit corner, [:open(:love), :recap(:love), :recap(:love), :recap(:love)])
-  corner.welcome(someone())
+  add_someone(edit corner)
   play_all(edit corner, [:recap(:love), :deepen(:love), :resolve(:love)])
   expect corner.crowd[0].heard == [Beat.opening(:love)] + List.filled(4, Beat.recap(:love))
   expect corner.crowd[1].heard == [:recap(:love), clue(:love, 0), answer(:love, 1)]
@@ -24,7 +24,7 @@ test "a newcomer has heard nothing, however late they stop, and then hears the n
   moves = [Move.open(:love)] + List.filled(15, Move.recap(:love))
   var corner = corner_with(0)
   play_all(edit corner, moves[..told])
-  corner.welcome(someone())
+  add_someone(edit corner)
   expect corner.crowd[0].missed == told and corner.crowd[0].heard.is_empty()
   play_all(edit corner, [:open(:gold)])
   expect corner.crowd[0].heard == [Beat.opening(:gold)]
@@ -33,7 +33,7 @@ test "a newcomer has heard nothing, however late they stop, and then hears the n
 test "the hat needs six who have stayed through a beat" {
   var corner = corner_with(5)
   play_all(edit corner, [:open(:love)])
-  corner.welcome(someone())
+  add_someone(edit corner)
   expect corner.ring() == 5 and corner.play(:pass_hat) is none
   play_all(edit corner, [:deepen(:love), :pass_hat])
 }
@@ -41,7 +41,7 @@ test "the hat needs six who have stayed through a beat" {
 test "a second hat takes only from those who haven't paid" {
   var corner = corner_with(6)
   play_all(edit corner, [:open(:love), :deepen(:love)])
-  corner.welcome(someone())
+  add_someone(edit corner)
   play_all(edit corner, [:open(:gold), :resolve(:love), :pass_hat])
   expect corner.hat == 18 and corner.gifts.map(gift => gift.giver) == [0, 1, 2, 3, 4, 5]
 

@@ -27,47 +27,59 @@ table names_of(trade: Trade) -> [Str; 3] {
   :child     => ["Pip", "Nell", "Little Mo"]
 }
 
-// `to_come` has the group that will stop after each beat.
-pub type Evening { pub readonly corner: Corner, to_come: List<List<Person>> }
+const roll: List<(Text, Trade)> =
+  Trade.all.flat_map(trade => names_of(trade).map(name => (Text(name), trade)))
+
+// `town` is in the order in which people will stop, and `group_sizes` says how many stop after each
+// beat.
+pub type Evening { pub readonly corner: Corner, town: List<Person>, group_sizes: List<Int> }
+  claim @town.all_distinct(person => person.name)
+  claim came_in_order(@corner, @town)
+
+spec fn came_in_order(corner: Corner, town: [Person]) -> Bool {
+  corner.crowd.size <= town.size
+    and every id, listener in corner.crowd { listener.person == town[id] }
+}
 
 pub fn Evening.new(seed: Int) -> Evening {
   var rng = random.new(seed)
-  var town = townsfolk(edit rng)
+  town = townsfolk(edit rng)
   var corner = Corner()
-  for person in leave_home(edit town, early_comers) { corner.welcome(person) }
+  welcome_next(edit corner, town, early_comers)
 
-  var sizes = footfall
-  rng.shuffle(edit sizes)
-  Evening { corner, to_come: sizes.map(size => leave_home(edit town, size)) }
+  var group_sizes = footfall
+  rng.shuffle(edit group_sizes)
+  Evening { corner, town, group_sizes }
 }
 
 fn townsfolk(edit rng: random.Rng) -> List<Person> {
+  claim result.all_distinct(person => person.name)
+
   // Each kind of mystery has the same number of admirers.
   var fancies = List.filled_by(town_size, i => Thread.all[i % Thread.all.size])
   rng.shuffle(edit fancies)
 
   var town = List<Person>()
-  for trade in Trade.all {
-    for name in names_of(trade) {
-      spare_time = trade.spare_time + rng.below(3) - 1
-      town.push(Person { name, trade, fancy: fancies[town.size], spare_time })
-    }
+  for at, (name, trade) in roll {
+    spare_time = trade.spare_time + rng.below(3) - 1
+    town.push(Person { name, trade, fancy: fancies[at], spare_time })
   }
 
   rng.shuffle(edit town)
   town
 }
 
-fn leave_home(edit town: List<Person>, count: Int) -> List<Person> {
-  group = town[..count].list()
-  town.remove_range(0, count)
-  group
+fn welcome_next(edit corner: Corner, town: [Person], count: Int) {
+  proved require town.all_distinct(person => person.name) and came_in_order(corner, town)
+  claim came_in_order(corner, town)
+
+  for _ in 0..count { corner.welcome(town[corner.crowd.size]) }
 }
 
 pub fn Evening.play(edit self, move: Move) -> Beat? {
   beat = try @corner.play(move)
-  if @to_come.get(@corner.tale.beats.size - 1) is some(group) {
-    for person in group { @corner.welcome(person) }
+  if @group_sizes.get(@corner.tale.beats.size - 1) is some(size) {
+    welcome_next(edit @corner, @town, size)
   }
 
   beat

@@ -20,5 +20,5 @@ pub table Trade | label: Str      | purse: Purse | spare_time: SpareTime | patie
   child         | "child"         | 3            | 12                    | 6
 }
 
-// Their `fancy` is the kind of mystery that they like best.
+// A person is known by their name. Their `fancy` is the kind of mystery that they like best.
 pub data Person { name: Text, trade: Trade, fancy: Thread, spare_time: SpareTime }

@@ -1,14 +1,14 @@
-import ./helpers { someone }
+import ./helpers { add_someone }
 
 test "a forecast tells the front row from the back, and names who would leave" {
   var corner = Corner()
-  corner.welcome(someone(trade: :banker))
-  corner.welcome(someone())
+  add_someone(edit corner, trade: :banker)
+  add_someone(edit corner)
   for move in [Move.open(:love), :open(:gold), :deepen(:love), :deepen(:love)] {
     _ = corner.play(move)
   }
 
-  corner.welcome(someone())
+  add_someone(edit corner)
   report = forecast(corner, :resolve(:love)) else panic("that mystery is open")
   expect report.tally() == [(:thrilled, 2), (:baffled, 1)]
   expect report.leavers == [0]
