@@ -144,7 +144,7 @@ pub fn Corner.play(edit self, move: Move) -> Beat? {
   beat
 }
 
-spec fn after_beat(listener: Listener, beat: Beat) -> Listener {
+pub spec fn after_beat(listener: Listener, beat: Beat) -> Listener {
   var after = if beat == :hat { after_paying(listener) } else { listener }
   after.hear(beat)
   after

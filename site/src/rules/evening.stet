@@ -1,7 +1,7 @@
 // An evening: a corner, and the townsfolk who'll come by it. The seed decides who comes when, and
 // the teller's moves don't, so the same crowd can be tried again.
 import random
-import ./corner { Corner }
+import ./corner { Corner, after_beat, has_just_stopped }
 import ./person { Person, Trade }
 import ./tale { Beat, Move, Thread }
 
@@ -10,7 +10,7 @@ pub const town_size = 30
 const early_comers = 4
 
 // How many people stop after each beat, before this is shuffled. Nobody comes for the last beats.
-const footfall: List<Int> = [1, 1, 1, 1, 1, 2, 2, 2, 2, 2, 2, 3, 3, 3]
+const footfall: List<Size> = [1, 1, 1, 1, 1, 2, 2, 2, 2, 2, 2, 3, 3, 3]
 
 claim early_comers + footfall.sum() == town_size
 
@@ -32,9 +32,13 @@ const roll: List<(Text, Trade)> =
 
 // `town` is in the order in which people will stop, and `group_sizes` says how many stop after each
 // beat.
-pub type Evening { pub readonly corner: Corner, town: List<Person>, group_sizes: List<Int> }
+pub type Evening { pub readonly corner: Corner, town: List<Person>, group_sizes: List<Size> }
   claim @town.all_distinct(person => person.name)
   claim came_in_order(@corner, @town)
+  // How many have come depends on how many beats have been told, and not on which.
+  claim @corner.crowd.size
+    == early_comers + @group_sizes[..min(@corner.tale.beats.size, @group_sizes.size)].sum()
+  claim every pub method { @town == old @town and @group_sizes == old @group_sizes }
 
 spec fn came_in_order(corner: Corner, town: [Person]) -> Bool {
   corner.crowd.size <= town.size
@@ -42,6 +46,8 @@ spec fn came_in_order(corner: Corner, town: [Person]) -> Bool {
 }
 
 pub fn Evening.new(seed: Int) -> Evening {
+  claim result.corner.tale.beats.is_empty() and not result.corner.is_over
+
   var rng = random.new(seed)
   town = townsfolk(edit rng)
   var corner = Corner()
@@ -69,14 +75,36 @@ fn townsfolk(edit rng: random.Rng) -> List<Person> {
   town
 }
 
-fn welcome_next(edit corner: Corner, town: [Person], count: Int) {
+fn welcome_next(edit corner: Corner, town: [Person], count: Size) {
   proved require town.all_distinct(person => person.name) and came_in_order(corner, town)
   claim came_in_order(corner, town)
+  claim corner.tale == old corner.tale and corner.is_over == old corner.is_over
+  claim corner.hat == old corner.hat
+  claim corner.crowd.size == old corner.crowd.size + count
+  claim every id, before in old corner.crowd { corner.crowd[id] == before }
+  claim every id in old corner.crowd.size..corner.crowd.size {
+    has_just_stopped(corner.crowd[id], town[id], corner.tale)
+  }
 
   for _ in 0..count { corner.welcome(town[corner.crowd.size]) }
 }
 
 pub fn Evening.play(edit self, move: Move) -> Beat? {
+  claim result == (old @corner).beat_for(move)
+  claim if result is none { self == old self }
+  claim @corner.hat == old @corner.hat + if result == :hat { (old @corner).on_offer() } else { 0 }
+
+  // One beat is told, to those who were already there. Only then do the next people stop.
+  claim if result is some(beat) {
+    @corner.tale.beats == old @corner.tale.beats + [beat]
+      and not @corner.is_over
+      and every id, before in old @corner.crowd { @corner.crowd[id] == after_beat(before, beat) }
+  }
+
+  claim every id in old @corner.crowd.size..@corner.crowd.size {
+    has_just_stopped(@corner.crowd[id], @town[id], @corner.tale)
+  }
+
   beat = try @corner.play(move)
   if @group_sizes.get(@corner.tale.beats.size - 1) is some(size) {
     welcome_next(edit @corner, @town, size)
@@ -85,4 +113,14 @@ pub fn Evening.play(edit self, move: Move) -> Beat? {
   beat
 }
 
-pub fn Evening.bow(edit self) { @corner.bow() }
+pub fn Evening.bow(edit self) {
+  claim @corner == after_bow(old @corner)
+
+  @corner.bow()
+}
+
+spec fn after_bow(corner: Corner) -> Corner {
+  var after = corner
+  after.bow()
+  after
+}
