@@ -16,14 +16,28 @@ pub data Memory { episodes: List<Episode>, stray_clues: List<Clue>, stray_answer
 pub fn remember(heard: [Beat]) -> Memory {
   // They take home nothing that they didn't hear.
   claim every episode in result.episodes { is_from(episode, heard) }
-  claim every clue in result.stray_clues { heard.has(:clue(clue)) }
-  claim every answer in result.stray_answers { heard.has(:answer(answer)) }
+  claim every clue in result.stray_clues { is_stray(:clue(clue), heard) }
+  claim every answer in result.stray_answers { is_stray(:answer(answer), heard) }
 
   // They take home every question that they heard, with the right answer if they heard that.
   claim result.episodes.map(episode => episode.question) == questions_in(heard)
   claim every episode in result.episodes {
-    if is_answered(heard, episode.question) {
-      episode.ending is :heard(answer) and answer.thread == episode.question
+    is_answered(heard, episode.question)
+      == (episode.ending is :heard(answer) and answer.thread == episode.question)
+  }
+
+  // Nor does a clue or an answer drop out because they missed its question.
+  claim every clue: Clue {
+    if is_stray(:clue(clue), heard) {
+      result.stray_clues.has(clue)
+        or result.episodes.any(episode => episode.ending == :guessed(clue))
+    }
+  }
+
+  claim every answer: Answer {
+    if is_stray(:answer(answer), heard) {
+      result.stray_answers.has(answer)
+        or result.episodes.any(episode => episode.ending == :borrowed(answer))
     }
   }
 
@@ -34,8 +48,8 @@ pub fn remember(heard: [Beat]) -> Memory {
   var episodes = List<Episode>()
   for question in questions_in(heard) {
     invariant every episode in episodes { is_from(episode, heard) }
-    invariant every clue in stray_clues { heard.has(:clue(clue)) }
-    invariant every answer in stray_answers { heard.has(:answer(answer)) }
+    invariant every clue in stray_clues { is_stray(:clue(clue), heard) }
+    invariant every answer in stray_answers { is_stray(:answer(answer), heard) }
 
     ending = match answers.first_where(answer => answer.thread == question) {
       some(answer) => Ending.heard(answer)
@@ -52,14 +66,24 @@ pub fn remember(heard: [Beat]) -> Memory {
   Memory { episodes, stray_clues, stray_answers }
 }
 
+// A question has just those of its own clues that were heard. Only its own answer is marked as
+// heard, and only a stray can stand in for that.
 spec fn is_from(episode: Episode, heard: [Beat]) -> Bool {
   is_asked(heard, episode.question)
-    and episode.clues.all(clue => heard.has(:clue(clue)))
+    and (every clue: Clue {
+      episode.clues.has(clue) == (clue.thread == episode.question and heard.has(:clue(clue)))
+    })
     and match episode.ending {
-      :heard(answer) | :borrowed(answer) => heard.has(:answer(answer))
-      :guessed(clue) => heard.has(:clue(clue))
+      :heard(answer) => heard.has(:answer(answer)) and answer.thread == episode.question
+      :borrowed(answer) => is_stray(:answer(answer), heard)
+      :guessed(clue) => is_stray(:clue(clue), heard)
       :missing => true
     }
+}
+
+// They heard this beat, but never its question.
+spec fn is_stray(beat: Beat, heard: [Beat]) -> Bool {
+  heard.has(beat) and beat.thread() is some(thread) and not is_asked(heard, thread)
 }
 
 fn make_do(edit stray_answers: List<Answer>, edit stray_clues: List<Clue>) -> Ending {
@@ -71,6 +95,7 @@ fn make_do(edit stray_answers: List<Answer>, edit stray_clues: List<Clue>) -> En
 // Returns them in the order in which they were first heard.
 fn questions_in(heard: [Beat]) -> List<Thread> {
   claim every thread: Thread { result.has(thread) == is_asked(heard, thread) }
+  claim result.all_distinct(thread => thread)
 
   var questions = List<Thread>()
   for beat in heard {
@@ -83,7 +108,7 @@ fn questions_in(heard: [Beat]) -> List<Thread> {
 }
 
 fn clues_in(heard: [Beat]) -> List<Clue> {
-  claim every clue in result { heard.has(:clue(clue)) }
+  claim every clue: Clue { result.has(clue) == heard.has(:clue(clue)) }
 
   heard.filter_map(beat => if beat is :clue(clue) { clue } else { none })
 }

@@ -16,6 +16,17 @@ test "a whole mystery is remembered whole, even if a clue came before the recap"
   expect memory == Memory { episodes: [episode], stray_clues: [], stray_answers: [] }
 }
 
+test "questions are kept in the order heard, each with its own clues" {
+  heard: List<Beat> = [
+    :opening(:gold), :opening(:love), clue(:love, 0), clue(:gold, 0), :recap(:gold), clue(:love, 1),
+  ]
+
+  expect remember(heard).episodes.map(episode => (episode.question, episode.clues)) == [
+    (:gold, [Clue { thread: :gold, index: 0 }]),
+    (:love, [Clue { thread: :love, index: 0 }, Clue { thread: :love, index: 1 }]),
+  ]
+}
+
 test "loose questions take a stray answer, then a stray clue, and then go without" {
   heard: List<Beat> = [
     clue(:gold, 1), :opening(:ghost), answer(:gold, 2), :recap(:love), :opening(:beast),
