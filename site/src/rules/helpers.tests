@@ -1,7 +1,9 @@
+import random
 import ./corner { Corner }
+import ./evening { Evening }
 import ./listener { Listener }
 import ./person { Person, Trade }
-import ./tale { Answer, Beat, Clue, Depth, Thread }
+import ./tale { Answer, Beat, Clue, Depth, Move, Thread }
 
 pub fn clue(thread: Thread, index: Int) -> Beat { :clue(Clue { thread, index }) }
 
@@ -21,4 +23,20 @@ pub fn having_heard(beats: [Beat], trade: Trade = :sailor) -> Listener {
   var listener = Listener(someone(trade), 0)
   for beat in beats { listener.hear(beat) }
   listener
+}
+
+pub const all_moves: List<Move> = [Move.pass_hat]
+  + Thread.all.flat_map(thread => [Move.open(thread), :deepen(thread), :recap(thread), :resolve(thread)])
+
+// Most generated moves are refused, which makes for short evenings. These are picked at random from
+// those that can be made, until there are none.
+pub fn random_telling(seed: Int) -> List<Move> {
+  var rng = random.new(seed), evening = Evening(seed), moves = List<Move>()
+  loop {
+    allowed = all_moves.filter(move => evening.corner.beat_for(move) is not none)
+    if allowed.is_empty() { return moves }
+    move = allowed[rng.below(allowed.size)]
+    _ = evening.play(move)
+    moves.push(move)
+  }
 }

@@ -1,6 +1,8 @@
 import ../rules/evening { Evening }
-import ../rules/helpers { answer, clue, having_heard }
+import ../rules/helpers { answer, clue, having_heard, random_telling, someone }
+import ../rules/person { Person }
 import ../rules/tale { Beat, Move }
+import ./book { Book }
 import ./saltmarrow
 
 fn story(heard: [Beat], trade: Trade = :sailor) -> List<Text> {
@@ -41,26 +43,77 @@ test "someone who heard no story says so" {
   expect story([:hat])[1].starts_with("It was about a hat")
 }
 
+fn expect_just_what_was_heard(script: Script, listener: Listener) {
+  passages = retell(script, listener)
+  text = passages.map(passage => passage.text).join(" ")
+  for thread in Thread.all {
+    mystery = script.mystery(thread)
+    was_asked = listener.heard.has(:opening(thread)) or listener.heard.has(:recap(thread))
+    expect text.contains(mystery.question) == was_asked
+
+    // This is empty if they missed the question.
+    own = passages.filter(passage => passage.thread == thread).map(passage => passage.text).join("")
+    expect own.starts_with(mystery.question) == was_asked
+    for index, hint in mystery.hints {
+      was_heard = listener.heard.has(clue(thread, index))
+      expect text.contains(hint.scrap) == was_heard
+      expect own.contains(hint.scrap) == (was_asked and was_heard)
+    }
+
+    for depth, truth in mystery.truths {
+      was_heard = listener.heard.has(answer(thread, depth))
+      expect text.contains(truth.gist) == was_heard
+      expect own.contains("It's because {truth.gist}.") == (was_asked and was_heard)
+      expect text.contains(truth.flourish) == (was_asked and was_heard)
+    }
+  }
+}
+
 test "a story has the words of just those beats that its listener heard" (
+  book: Book,
   seed: Int,
   moves: List<Move>,
 ) {
-  script = saltmarrow.words
   var evening = Evening(seed)
   for move in [Move.open(:love), :open(:gold)] + moves { _ = evening.play(move) }
-  for listener in evening.corner.crowd {
-    text = retell(script, listener).map(passage => passage.text).join(" ")
-    for thread in Thread.all {
-      mystery = script.mystery(thread)
-      was_asked = listener.heard.has(:opening(thread)) or listener.heard.has(:recap(thread))
-      expect text.contains(mystery.question) == was_asked
-      for index, hint in mystery.hints {
-        expect text.contains(hint.scrap) == listener.heard.has(clue(thread, index))
-      }
+  for listener in evening.corner.crowd { expect_just_what_was_heard(book.script(), listener) }
+}
 
-      for depth, truth in mystery.truths {
-        expect text.contains(truth.gist) == listener.heard.has(answer(thread, depth))
+test "so does every story of a whole evening, in each tale" {
+  script = each(Book.all).script()
+  for seed in 0..10 {
+    var evening = Evening(seed)
+    for move in random_telling(seed) { _ = evening.play(move) }
+    for listener in evening.corner.crowd { expect_just_what_was_heard(script, listener) }
+  }
+}
+
+test "so does the story of each piece of each tale, alone or after any question" {
+  script = each(Book.all).script()
+  for thread in Thread.all {
+    for piece in [
+      clue(thread, 0),
+      clue(thread, 1),
+      answer(thread, 0),
+      answer(thread, 1),
+      answer(thread, 2),
+    ] {
+      expect_just_what_was_heard(script, having_heard([piece]))
+      for asked in Thread.all {
+        expect_just_what_was_heard(script, having_heard([:recap(asked), piece]))
       }
     }
+  }
+}
+
+test "no voice or parting words bring in a piece of any tale" {
+  script = each(Book.all).script()
+  for trade in Trade.all {
+    var called_away = Listener(Person { ..someone(trade), spare_time: 1 }, 0)
+    called_away.hear(:opening(:love))
+    expect called_away.departure() == :out_of_time
+    expect_just_what_was_heard(script, called_away)
+    expect_just_what_was_heard(script, having_heard([], trade: trade))
+    expect_just_what_was_heard(script, having_heard([:hat, :hat], trade: trade))
   }
 }
