@@ -41,6 +41,9 @@ pub type Corner {
     @crowd.size >= old @crowd.size
       and every id, before in old @crowd { carries_on(before, @crowd[id]) }
   }
+  claim every pub method {
+    @gifts.size >= old @gifts.size and @gifts[..old @gifts.size] == old @gifts
+  }
   // Nobody is let in on a beat that was told before they stopped.
   claim every pub method {
     every id in old @crowd.size..@crowd.size { @crowd[id].missed >= old @tale.beats.size }

@@ -25,8 +25,12 @@ pub fn having_heard(beats: [Beat], trade: Trade = :sailor) -> Listener {
   listener
 }
 
-pub const all_moves: List<Move> = [Move.pass_hat]
-  + Thread.all.flat_map(thread => [Move.open(thread), :deepen(thread), :recap(thread), :resolve(thread)])
+pub const all_moves: List<Move> = [Move.pass_hat] + Thread.all.flat_map(thread => [
+  Move.open(thread),
+  :deepen(thread),
+  :recap(thread),
+  :resolve(thread),
+])
 
 // Most generated moves are refused, which makes for short evenings. These are picked at random from
 // those that can be made, until there are none.

@@ -1,6 +1,6 @@
 // What a move did to the crowd, or would do.
-import ./corner { Corner, Gift }
-import ./listener { Reaction }
+import ./corner { Corner, Gift, after_beat }
+import ./listener { Listener, Reaction }
 import ./tale { Beat, Move }
 
 // Listeners are named by their ids. A bow has no beat, and so no reactions.
@@ -13,10 +13,27 @@ pub data Report {
 
 // `after` is the same corner as `before`, one move or one bow later.
 pub fn between(before: Corner, after: Corner) -> Report {
+  require after.crowd.size >= before.crowd.size
+  claim result.beat == after.tale.beats.get(before.tale.beats.size)
+  claim result.gifts == after.gifts[before.gifts.size..]
+  claim if result.beat is some(beat) {
+    every id, listener in before.crowd {
+      is_right_about(result, id, beat, listener, after.crowd[id])
+    }
+  }
+
   var report = Report { gifts: after.gifts[before.gifts.size..] }
   beat = after.tale.beats.get(before.tale.beats.size) else return report
   report.beat = beat
   for id, listener in before.crowd {
+    invariant every done in 0..id {
+      is_right_about(report, done, beat, before.crowd[done], after.crowd[done])
+    }
+
+    invariant every other: Int {
+      if report.reactions.has(other) or report.leavers.has(other) { other < id }
+    }
+
     if not listener.is_present() { continue }
     report.reactions[id] = listener.reaction_to(beat)
     if not after.crowd[id].is_present() { report.leavers.push(id) }
@@ -25,9 +42,36 @@ pub fn between(before: Corner, after: Corner) -> Report {
   report
 }
 
+// It has the reaction of each listener who was there for the beat, and says whether they then left.
+spec fn is_right_about(
+  report: Report,
+  id: Int,
+  beat: Beat,
+  before: Listener,
+  after: Listener,
+) -> Bool {
+  if not before.is_present() {
+    return not report.reactions.has(id) and not report.leavers.has(id)
+  }
+
+  report.reactions.get(id) == before.reaction_to(beat)
+    and report.leavers.has(id) == not after.is_present()
+}
+
 // The move is really made, on a copy, so a forecast can't disagree with the rules. Returns none if
 // it can't be made.
 pub fn forecast(corner: Corner, move: Move) -> Report? {
+  claim result?.beat == corner.beat_for(move)
+  claim if result is some(report) and report.beat is some(beat) {
+    every id, listener in corner.crowd {
+      is_right_about(report, id, beat, listener, after_beat(listener, beat))
+    }
+  }
+
+  claim if result is some(report) {
+    report.gifts.sum(gift => gift.pence) == if move == :pass_hat { corner.on_offer() } else { 0 }
+  }
+
   var after = copy corner
   _ = try after.play(move)
   between(corner, after)
