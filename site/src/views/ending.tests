@@ -62,6 +62,37 @@ test "another tale brings its own mysteries, and a new crowd" {
   expect not text_of(tab, ".people .name").starts_with("Hobbs | Dorcas")
 }
 
+test "in the last tale too, every part of the page has that tale's words" {
+  set_time_limit(120s)
+  tab = open_corner()
+
+  // A visit begins with the tale that's been told least, and the address keeps the crowd.
+  for mystery in ["the lighthouse", "the extra carriage"] {
+    tell(tab, ["Open {mystery}", "Resolve {mystery}"])
+    bow_early(tab)
+    tab.reload()
+  }
+
+  tell(tab, ["Open the poisoned cake", "Deepen the poisoned cake", "Open the shrinking crown"])
+  tell(tab, ["Resolve the poisoned cake", "The tale"])
+  truth = "the cook has been sold sugar as arsenic all along"
+  expect text_of(tab, ".truth") == "Because {truth}."
+  expect text_of(tab, ".spoken").contains(truth)
+  expect tab.texts(css(".transcript p"))[3].contains(truth)
+
+  // Old Kit missed the cake's question, and heard its clue and its answer.
+  tell(tab, ["The crowd", "Old Kit"])
+  expect text_of(tab, ".question") == "Why is the queen's crown shrinking?"
+  bow_early(tab)
+  expect text_of(tab, ".spoken").starts_with("As for the shrinking crown,")
+  tell(tab, ["Back to everyone", "Old Kit"])
+  expect tab.texts(css(".story p"))[1..] == [
+    "Why is the queen's crown shrinking? As far as I could tell, it's because {truth}.",
+    "It had thirty years of poisoned dinners in it, for some reason.",
+    "And that was the end.",
+  ]
+}
+
 test "the best hat and the answers found are kept, and the next visit has a fresh tale" {
   tab = open_corner()
   tell(tab, six_beats)
