@@ -44,6 +44,11 @@ pub type Corner {
   claim every pub method {
     @gifts.size >= old @gifts.size and @gifts[..old @gifts.size] == old @gifts
   }
+  // Only a ring is asked for money, and nothing is told or given after the bow.
+  claim every pub method { @hat == old @hat or old @ring() >= 6 }
+  claim every pub method {
+    if old @is_over { @is_over and @tale == old @tale and @hat == old @hat }
+  }
   // Nobody is let in on a beat that was told before they stopped.
   claim every pub method {
     every id in old @crowd.size..@crowd.size { @crowd[id].missed >= old @tale.beats.size }

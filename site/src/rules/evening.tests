@@ -25,6 +25,22 @@ test "a full evening brings each of the thirty townsfolk once" (seed: Int) {
   expect crowd.count(listener => listener.missed == 0) == 4
 }
 
+test "one to three people stop after each of the first fourteen beats" (seed: Int) {
+  crowd = played(seed, tedious).crowd
+  for told in 1..=14 {
+    expect 1 <= crowd.count(listener => listener.missed == told) <= 3
+  }
+
+  expect crowd.all(listener => listener.missed <= 14)
+}
+
+test "each kind of mystery has six admirers" (seed: Int) {
+  crowd = played(seed, tedious).crowd
+  for thread in Thread.all {
+    expect crowd.count(listener => listener.person.fancy == thread) == 6
+  }
+}
+
 test "the same people come at the same times, whatever is told" (seed: Int, moves: List<Move>) {
   expect comings(played(seed, tedious)).starts_with(comings(played(seed, moves)))
 }
