@@ -105,6 +105,7 @@ pub fn Corner.on_offer(self) -> Int { @crowd.sum(listener => listener.offer()) }
 
 // Returns the beat that this move would add, or none if it can't be made now.
 pub fn Corner.beat_for(self, move: Move) -> Beat? {
+  // The limits are spelled out, so that a slip in a constant can't carry the claim with it.
   spec is_allowed = not @is_over and @tale.beats.size < 16 and (move != :pass_hat or @ring() >= 6)
   claim result == if is_allowed { @tale.beat_for(move) } else { none }
 
@@ -188,6 +189,12 @@ fn Corner.collect(edit self) {
   claim every id, before in old @crowd { @crowd[id] == after_paying(before) }
 
   for giver in 0..@crowd.size {
+    // Those before this giver have paid what they offered, and the rest are as they were.
+    invariant @crowd.size == old @crowd.size
+    invariant every id in 0..giver { @crowd[id] == after_paying((old @crowd)[id]) }
+    invariant every id in giver..@crowd.size { @crowd[id] == (old @crowd)[id] }
+    invariant @hat == old @hat + (old @crowd)[..giver].sum(listener => listener.offer())
+
     pence = @crowd[giver].pay()
     if pence > 0 { @gifts.push(Gift { giver, pence }) }
     @hat += pence

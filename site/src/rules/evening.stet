@@ -27,6 +27,7 @@ table names_of(trade: Trade) -> [Str; 3] {
   :child     => ["Pip", "Nell", "Little Mo"]
 }
 
+// Everyone in town, with their trade.
 const roll: List<(Text, Trade)> =
   Trade.all.flat_map(trade => names_of(trade).map(name => (Text(name), trade)))
 

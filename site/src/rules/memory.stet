@@ -47,6 +47,7 @@ pub fn remember(heard: [Beat]) -> Memory {
   var stray_answers = answers.filter(answer => not is_asked(heard, answer.thread))
   var episodes = List<Episode>()
   for question in questions_in(heard) {
+    // Each piece was heard, and is either in its place or still a stray.
     invariant every episode in episodes { is_from(episode, heard) }
     invariant every clue in stray_clues { is_stray(:clue(clue), heard) }
     invariant every answer in stray_answers { is_stray(:answer(answer), heard) }
