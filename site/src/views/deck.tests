@@ -51,6 +51,15 @@ test "a double click spends one beat" {
   expect figures(tab)[0] == "15"
 }
 
+test "a slow double click on Deepen tells one clue" {
+  tab = open_corner()
+  tell(tab, ["Open the lighthouse"])
+  tab.click("Deepen the lighthouse")
+  wait(400ms)
+  tell(tab, ["Deepen the lighthouse", "Resolve the lighthouse"])
+  expect text_of(tab, ".truth") == "Because a ghost is seeing the drunkards home."
+}
+
 test "an early bow asks first, and then collects" {
   tab = open_corner()
   tell(tab, six_beats + ["Take a bow", "Go on"])
