@@ -60,6 +60,38 @@ test "a slow double click on Deepen tells one clue" {
   expect text_of(tab, ".truth") == "Because a ghost is seeing the drunkards home."
 }
 
+// Stet drops a second click that lands on another control. These are the moves whose
+// button is still under the pointer afterward, with the label that it then has.
+const staying_buttons: List<(Text, Text)> = [
+  ("Open the stolen bell", "Deepen the stolen bell"),
+  ("Deepen the stolen bell", "Deepen the stolen bell"),
+  ("Pass the hat", "Pass the hat"),
+  ("Recap the stolen bell", "Recap the stolen bell"),
+]
+
+test "two clicks on any button are one move, if they come within half a second" {
+  set_time_limit(120s)
+  gap = each(0ms, 250ms, 480ms)
+  tab = open_corner()
+  tell(tab, ["Open the lighthouse", "Deepen the lighthouse"])
+  for done, (first, second) in staying_buttons {
+    tab.click(first)
+    wait(gap)
+    tell(tab, [second])
+    expect figures(tab)[0] == "{13 - done}"
+  }
+}
+
+test "clicks on different buttons are all moves, however quickly they come" {
+  tab = open_corner()
+  for heading in tab.texts(css(".mystery h2")) {
+    tab.click("Open {heading.lower_ascii()}")
+    wait(100ms)
+  }
+
+  expect figures(tab)[0] == "11"
+}
+
 test "an early bow asks first, and then collects" {
   tab = open_corner()
   tell(tab, six_beats + ["Take a bow", "Go on"])
