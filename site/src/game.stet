@@ -55,14 +55,10 @@ pub fn select(id: Int?) {
   if id is not none { @pane = :crowd }
 }
 
-// A beat takes a moment to say, so that a double click doesn't spend two.
-pub action play(move: Move) {
-  skip if running
-
+pub fn play(move: Move) {
   before = copy @corner
   if @tonight.play(move) is none { return }
   show_change(before)
-  await sleep(300ms)
 }
 
 pub fn bow() {

@@ -7,6 +7,9 @@ import ../rules/tale { Move, Thread, depth_of, is_answered, most_clues }
 import ../words/commentary
 import ./sign { Sign }
 
+// The halves of a double click may be this far apart.
+const double_click_time = 500ms
+
 pub view Deck() {
   <section class="deck" aria-label="Your next beat">
     for thread in Thread.all { <MysteryCard thread={thread}/> }
@@ -70,10 +73,18 @@ view Choice(verb: Str, subject: Str, move: Move) {
 
 // While this is pointed at or focused, the street shows what its move would do.
 view MoveButton(move: Move, children: view(), ...button) {
+  // A beat can't be taken back, so a double click mustn't spend two.
+  action press() {
+    skip if running
+
+    game.play(move)
+    await sleep(double_click_time)
+  }
+
   <button
     class="choice"
     disabled={game.corner.beat_for(move) is none}
-    on.click={game.play(move)}
+    on.click={press()}
     on.pointerenter={game.consider(move)}
     on.pointerleave={game.consider(none)}
     on.focus={game.consider(move)}
