@@ -19,6 +19,13 @@ test "the sound can be turned off, and stays off" {
   expect tab.attribute("Sound", "aria-pressed") == "false"
 }
 
+test "a reload keeps the evening in progress" {
+  tab = open_corner()
+  tell(tab, six_beats + ["Pass the hat"])
+  tab.reload()
+  expect figures(tab) == ["9", "6", "51p"]
+}
+
 test "the page fits a phone, and the bow brings the street back into view" {
   tab = open_corner()
   tab.resize(360, 640)
