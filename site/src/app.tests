@@ -1,5 +1,8 @@
-import test_tabs { css, wait }
+import test_tabs { BrowserTab, css, wait }
 import ./helpers { bow_early, figures, open_corner, six_beats, tell }
+import ./rules/helpers as rule_helpers { random_telling }
+import ./rules/tale { Move, Thread }
+import ./words/saltmarrow
 
 with test_tabs
 
@@ -24,6 +27,38 @@ test "a reload keeps the evening in progress" {
   tell(tab, six_beats + ["Pass the hat"])
   tab.reload()
   expect figures(tab) == ["9", "6", "51p"]
+}
+
+fn label_of(move: Move) -> Text {
+  match move {
+    :open(thread) => "Open {name_of(thread)}"
+    :deepen(thread) => "Deepen {name_of(thread)}"
+    :recap(thread) => "Recap {name_of(thread)}"
+    :resolve(thread) => "Resolve {name_of(thread)}"
+    :pass_hat => "Pass the hat"
+  }
+}
+
+fn name_of(thread: Thread) -> Text { saltmarrow.words.mystery(thread).name }
+
+fn all_that_shows(tab: BrowserTab) -> List<Text> {
+  ["The tale", "The crowd"].map(pane => {
+    tab.click(pane)
+    tab.screen()
+  })
+}
+
+test "whatever has been done, the page is the same after a reload" {
+  set_time_limit(4m)
+  tab = open_corner()
+  evening = random_telling(7).map(label_of) + ["Take a bow"]
+  afterward: List<Text> = ["Tell The Last Train to Vesper", "Open the bear in first class"]
+  for choice in evening + afterward {
+    tell(tab, [choice])
+    before = all_that_shows(tab)
+    tab.reload()
+    expect all_that_shows(tab) == before
+  }
 }
 
 test "the page fits a phone, and the bow brings the street back into view" {
