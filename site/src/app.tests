@@ -1,5 +1,5 @@
 import test_tabs { BrowserTab, css, wait }
-import ./helpers { bow_early, figures, open_corner, six_beats, tell }
+import ./helpers { bow_early, figures, open_corner, six_beats, tap_picture, tell, text_of }
 import ./rules/helpers as rule_helpers { random_telling }
 import ./rules/tale { Move, Thread }
 import ./words/saltmarrow
@@ -61,6 +61,49 @@ test "whatever has been done, the page is the same after a reload" {
   }
 }
 
+test "after the bow, a reload goes straight to the lit windows" {
+  tab = open_corner()
+  tell(tab, six_beats)
+  bow_early(tab)
+  tab.reload()
+  wait(500ms)
+  tap_picture(tab, -0.45, 150.0)
+  expect text_of(tab, ".listener h2") == "Hobbs"
+}
+
+test "each tab keeps its own evening" {
+  (first, second) = (open_corner(), open_corner())
+  tell(first, six_beats[..2])
+  tell(second, six_beats[..1])
+  first.reload()
+  second.reload()
+  expect figures(first)[0] == "14" and figures(second)[0] == "15"
+}
+
+test "an address brings the crowd that it names, whichever one the tab had" {
+  tab = open_corner(address: "/?crowd=8")
+  tell(tab, ["Open the lighthouse"])
+  tab.visit("/?crowd=7")
+  tab.click("The crowd")
+  expect text_of(tab, ".people .name") == "Hobbs | Dorcas | Little Mo | Mr. Pomfret"
+}
+
+test "a saved evening that can't be read or played gives way to a new one" {
+  tab = open_corner()
+  tell(tab, ["Open the lighthouse"])
+  saved = tab.stored(:session, "evening") else panic("a beat has been told")
+  tab.store(:session, "evening", each("nonsense", saved.replace("open", "resolve")))
+  tab.reload()
+  expect figures(tab) == ["16", "0 of 6", "0p"]
+}
+
+test "an evening can be played in a browser that won't store it" {
+  tab = open_corner()
+  tab.set_storage_full(true)
+  tell(tab, six_beats + ["Pass the hat"])
+  expect figures(tab) == ["9", "6", "51p"]
+}
+
 test "the page fits a phone, and the bow brings the street back into view" {
   tab = open_corner()
   tab.resize(360, 640)
@@ -82,8 +125,9 @@ test "the street keeps its size as the cards change" {
 
 test "a crowd number that makes no sense still brings a crowd" {
   set_time_limit(120s)
-  tab = open_corner()
-  tab.visit("/?crowd={each("", "pie", "-3", "9007199254740993", "99999999999999999999")}")
+  tab = open_corner(
+    address: "/?crowd={each("", "pie", "-3", "9007199254740993", "99999999999999999999")}"
+  )
   tell(tab, ["Open the lighthouse"])
   expect figures(tab) == ["15", "4 of 6", "0p"]
 }

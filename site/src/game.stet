@@ -1,10 +1,9 @@
 // The evening that's being played. Only the rules change it, and the rest of the page reads it.
 import router
 import storage
+import ./performance { Bookmark, Performance }
 import ./repertoire { Repertoire }
-import ./rules/corner { Corner }
-import ./rules/evening { Evening }
-import ./rules/report { Report }
+import ./rules/report
 import ./rules/tale { Move }
 import ./scene/stage { Stage }
 import ./sound
@@ -23,13 +22,12 @@ pub table Pane | label: Str {
 live saved = storage.slot("repertoire", Repertoire {})
 pub live kept = @saved.value
 
-var telling = @kept.least_told()
-var seed = router.query("crowd")?.to_int() else Random.below(crowds)
-var tonight = Evening(@seed)
+// Each tab keeps its own evening. If the browser won't store it, play goes on without a notice at
+// every beat.
+live saved_place = storage.slot<Bookmark?>("evening", none, area: :session, shows_notice: false)
 
-// This is about the latest move.
-pub var latest = Report {}
-pub var staging = Stage(@tonight.corner)
+var tonight = first_performance()
+pub var staging = Stage(@tonight.evening.corner)
 
 // This is the move whose button is under the pointer, or has the focus.
 var considered: Move? = none
@@ -39,9 +37,27 @@ pub var pane = Pane.guide
 // This is the id of the listener whose card is open.
 pub var selected: Int? = none
 
-pub live script = @telling.script()
-pub live corner = @tonight.corner
+pub live script = @tonight.book.script()
+pub live corner = @tonight.evening.corner
+pub live latest = @tonight.latest
 pub live forecast = if @considered is some(move) { report.forecast(@corner, move) } else { none }
+
+task keep_place {
+  restart on @tonight.bookmark()
+
+  @saved_place.set(@tonight.bookmark())
+}
+
+// The page takes up where this tab left off, unless its address asks for another crowd.
+fn first_performance() -> Performance {
+  asked_for = router.query("crowd")?.to_int()
+  if @saved_place.value?.resume() is some(resumed)
+      and (asked_for is none or asked_for == resumed.seed) {
+    return resumed
+  }
+
+  Performance(@kept.least_told(), asked_for else Random.below(crowds))
+}
 
 pub fn consider(move: Move?) { @considered = move }
 
@@ -56,36 +72,32 @@ pub fn select(id: Int?) {
 }
 
 pub fn play(move: Move) {
-  before = copy @corner
-  if @tonight.play(move) is none { return }
-  show_change(before)
+  if @tonight.play(move) { show_change() }
 }
 
 pub fn bow() {
-  if @corner.is_over { return }
-  before = copy @corner
-  @tonight.bow()
-  show_change(before)
+  if not @tonight.bow() { return }
+  show_change()
   select(verdict.oddest_listener(@corner))
-  (told, finished) = (@telling, copy @corner)
+  (told, finished) = (@tonight.book, copy @corner)
   @saved.change(it => it.add(told, finished))
 }
 
 pub fn start_another(chosen: Book) {
-  @telling = chosen
-  @seed = Random.below(crowds)
-  start_over()
+  // An address that named the last crowd would bring that one back at a reload.
+  router.replace("/")
+  start(Performance(chosen, Random.below(crowds)))
 }
 
-pub fn start_over() {
-  @tonight = Evening(@seed)
-  @staging = Stage(@tonight.corner)
-  @latest = Report {}
+pub fn start_over() { start(Performance(@tonight.book, @tonight.seed)) }
+
+fn start(take fresh: Performance) {
+  @tonight = fresh
+  @staging = Stage(@corner)
   @selected = none
 }
 
-fn show_change(before: Corner) {
-  @latest = report.between(before, @corner)
+fn show_change() {
   @staging.cue(@corner)
   @considered = none
   sound.play(tune.notes_for(@latest))

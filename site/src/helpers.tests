@@ -17,11 +17,11 @@ pub const six_beats: List<Text> = [
   "Deepen the stolen bell", "Recap the stolen bell", "Resolve the stolen bell",
 ]
 
-pub fn open_corner() -> BrowserTab {
+pub fn open_corner(address: Str = "/?crowd=7") -> BrowserTab {
   tab = open_blank_tab()
   tab.resize(1280, 800)
   tab.set_frame_rate(4)
-  tab.visit("/?crowd=7")
+  tab.visit(address)
   tab
 }
 

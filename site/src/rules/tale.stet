@@ -1,5 +1,6 @@
 // The shape of a tale: which mysteries have been opened, deepened and resolved, and in what order.
 // The words are in ../words.
+import json { Json }
 
 // Every tale has one mystery of each kind.
 pub table Thread | label: Str {
@@ -9,6 +10,8 @@ pub table Thread | label: Str {
   beast          | "Beasts"
   gold           | "Treasure"
 }
+
+pub Thread is Json
 
 pub const most_clues = 2
 
@@ -22,6 +25,8 @@ pub data Answer { thread: Thread, depth: Depth }
 
 // A move is what the teller chooses, and a beat is what the street then hears.
 pub type Move = open(Thread) | deepen(Thread) | recap(Thread) | resolve(Thread) | pass_hat
+pub Move is Json
+
 pub type Beat = opening(Thread) | clue(Clue) | recap(Thread) | answer(Answer) | hat
 
 pub fn Beat.thread(self) -> Thread? {
@@ -135,7 +140,7 @@ pub fn Tale.beat_for(self, move: Move) -> Beat? {
   }
 }
 
-spec fn move_behind(beat: Beat) -> Move {
+pub fn move_behind(beat: Beat) -> Move {
   match beat {
     :opening(thread) => :open(thread)
     :clue(clue) => :deepen(clue.thread)

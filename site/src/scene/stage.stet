@@ -5,6 +5,9 @@ import ./places { Place, Spot }
 // Those who are leaving stay this many seconds, so that their reaction can be seen.
 pub const reaction_seconds = 1.4
 
+// By this many seconds after a cue, all that it started has played out.
+const long_ago = 60.0
+
 // These are in picture widths, and in units of height, for each second.
 const pace = 0.3
 const forward_pace = 130.0
@@ -21,10 +24,12 @@ pub type Stage {
   places: Map<Int, Place> = Map(),
 }
 
+// Shows the corner at rest, however far its tale has got.
 pub fn Stage.new(corner: Corner) -> Stage {
   var stage = Stage {}
   stage.cue(corner)
   stage.settle()
+  stage.since_cue = long_ago
   stage
 }
 

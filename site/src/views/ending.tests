@@ -64,15 +64,16 @@ test "another tale brings its own mysteries, and a new crowd" {
 
 test "in the last tale too, every part of the page has that tale's words" {
   set_time_limit(120s)
-  tab = open_corner()
 
   // A visit begins with the tale that's been told least, and the address keeps the crowd.
   for mystery in ["the lighthouse", "the extra carriage"] {
-    tell(tab, ["Open {mystery}", "Resolve {mystery}"])
-    bow_early(tab)
-    tab.reload()
+    earlier = open_corner()
+    tell(earlier, ["Open {mystery}", "Resolve {mystery}"])
+    bow_early(earlier)
+    earlier.close()
   }
 
+  tab = open_corner()
   tell(tab, ["Open the poisoned cake", "Deepen the poisoned cake", "Open the shrinking crown"])
   tell(tab, ["Resolve the poisoned cake", "The tale"])
   truth = "the cook has been sold sugar as arsenic all along"
@@ -94,12 +95,14 @@ test "in the last tale too, every part of the page has that tale's words" {
 }
 
 test "the best hat and the answers found are kept, and the next visit has a fresh tale" {
+  earlier = open_corner()
+  tell(earlier, six_beats)
+  bow_early(earlier)
+  tell(earlier, ["Try this crowd again", "Open the lighthouse", "Resolve the lighthouse"])
+  bow_early(earlier)
+  earlier.close()
+
   tab = open_corner()
-  tell(tab, six_beats)
-  bow_early(tab)
-  tell(tab, ["Try this crowd again", "Open the lighthouse", "Resolve the lighthouse"])
-  bow_early(tab)
-  tab.reload()
   expect text_of(tab, ".spoken").starts_with("It was aboard the last train")
   bow_early(tab)
   expect text_of(tab, ".best") == "Your best hat: 51p"

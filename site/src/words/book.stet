@@ -1,10 +1,12 @@
 // The tales that the teller knows.
+import json { Json }
 import ./night_train
 import ./palace
 import ./saltmarrow
 import ./script { Script }
 
 pub type Book = saltmarrow | night_train | palace
+pub Book is Json
 
 pub fn Book.script(self) -> Script {
   match self {
