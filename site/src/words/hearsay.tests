@@ -3,6 +3,8 @@ import ../rules/helpers { answer, clue, having_heard, random_telling, someone }
 import ../rules/person { Person }
 import ../rules/tale { Beat, Move }
 import ./book { Book }
+import ./narration
+import ./palace
 import ./saltmarrow
 
 fn story(heard: [Beat], trade: Trade = :sailor) -> List<Text> {
@@ -36,6 +38,13 @@ test "pieces with no question are still passed on" {
     "It turns out that a seal has come courting. I hadn't asked.",
     "By then my head hurt, so I came away.",
   ]
+}
+
+test "someone who heard only a clue knows nothing from its mystery's opening" {
+  (heard, detail) = each((clue(:love, 0), "turnips"), (clue(:ghost, 0), "three"))
+  spoken = narration.line(palace.words, [heard])
+  retold = retell(palace.words, having_heard([heard]))[1].text
+  expect spoken.contains(detail) or not retold.contains(detail)
 }
 
 test "someone who heard no story says so" {
