@@ -44,3 +44,30 @@ test "what's remembered of each question, clue and answer is its own" {
     expect script.truth(Answer { thread, depth }).gist.contains(word)
   }
 }
+
+// These hold a phrase together, and say nothing about the tale.
+const joining_words: List<Text> = [
+  "a", "and", "for", "in", "it", "of", "on", "some", "very", "who", "with",
+]
+
+// Returns the words without their endings, so that "slips" matches "slip".
+fn stems_in(text: Str) -> List<Text> {
+  var plain = text.lower_ascii()
+  for mark in ["'s", ".", ",", ":"] { plain = plain.replace(mark, "") }
+  plain.words().list().filter(word => not joining_words.has(word)).map(word => {
+    Text(["ing", "ed", "e", "s"].filter_map(ending => word.strip_suffix(ending)).first() else word)
+  })
+}
+
+test "a scrap says nothing that its clue didn't, since that may be all that someone heard" {
+  var unheard = List<Text>()
+  for book in Book.all {
+    for thread in Thread.all {
+      for hint in book.script().mystery(thread).hints {
+        unheard += stems_in(hint.scrap).filter(stem => not stems_in(hint.told).has(stem))
+      }
+    }
+  }
+
+  expect unheard == []
+}
