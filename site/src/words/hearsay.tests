@@ -15,8 +15,8 @@ test "someone who heard it all tells it all, in their own voice" {
   expect story([:opening(:beast), clue(:beast, 0), clue(:beast, 1), answer(:beast, 2)]) == [
     "Every word of this is true, and I was nearly there.",
     "Why are the crabs lining up at the town hall? Well, consider some very small slips of paper "
-      + "and a mayor who walked sideways. It's because the mayor is four hundred crabs in a long "
-      + "coat. The rest had come to relieve the day shift. He was re-elected.",
+      + "and a mayor who never walked forwards. It's because the mayor is four hundred crabs in a "
+      + "long coat. The rest had come to relieve the day shift. He was re-elected.",
     "And that was the end.",
   ]
 }

@@ -81,7 +81,7 @@ const ghost = Mystery {
     },
     Hint {
       told: "Forty years ago a carriage came loose in that tunnel. Tonight's driver was the boy who forgot the pin.",
-      scrap: "a forgotten iron pin",
+      scrap: "a boy who forgot a pin",
     },
   ],
   truths: [
@@ -137,10 +137,10 @@ const gold = Mystery {
   hints: [
     Hint {
       told: "Every note has the king's face on it. So, under the soot, does the stoker.",
-      scrap: "a king covered in soot",
+      scrap: "a king's face under some soot",
     },
     Hint {
-      told: "The coal ran out at midnight, and in the last coach lies a child who must reach the doctor by dawn.",
+      told: "The coal ran out at midnight, and in the last coach lies a child with a fever, who must reach the doctor by dawn.",
       scrap: "a child with a fever",
     },
   ],

@@ -16,12 +16,12 @@ const love = Mystery {
   question: "Why has the gardener swapped the roses for turnips?",
   hints: [
     Hint {
-      told: "They're planted in loops and curls, which make no sense except from the queen's high window.",
+      told: "The turnips are planted in loops and curls, which make no sense except from the queen's high window.",
       scrap: "some turnips in loops and curls",
     },
     Hint {
       told: "Before she was crowned, the queen was a farm girl. She once promised to wait for a boy in a turnip field.",
-      scrap: "a promise made in a field",
+      scrap: "a promise in a turnip field",
     },
   ],
   truths: [
@@ -43,11 +43,11 @@ const crime = Mystery {
   question: "Why does the taster want more poisoned cake?",
   hints: [
     Hint {
-      told: "The cook has poisoned every meal for thirty years, and the taster has never so much as hiccuped.",
+      told: "The cook has poisoned every dinner for thirty years, and the taster has never so much as hiccuped.",
       scrap: "thirty years of poisoned dinners",
     },
     Hint {
-      told: "Once, when the cook was away, the taster ate a wholesome lunch. He very nearly died.",
+      told: "Once, when the cook was away, the taster ate a wholesome lunch. He was dangerously ill for a week.",
       scrap: "a dangerously wholesome lunch",
     },
   ],
@@ -74,10 +74,10 @@ const ghost = Mystery {
   hints: [
     Hint {
       told: "The knocks come from low down, at about the height of a child of six.",
-      scrap: "three small knocks",
+      scrap: "some knocks from low down",
     },
     Hint {
-      told: "Seventy years ago the queen played hide-and-seek with her brother, and was called away to her lessons.",
+      told: "Seventy years ago the queen played a game of hide-and-seek with her brother, and was called away to her lessons.",
       scrap: "a game of hide-and-seek",
     },
   ],

@@ -46,7 +46,7 @@ const crime = Mystery {
   question: "Why would a thief leave a receipt for a bell?",
   hints: [
     Hint {
-      told: "The receipt is in green ink, and in all the town only the judge has green ink.",
+      told: "The receipt is in green ink, and in all the town only the judge owns a bottle.",
       scrap: "a bottle of green ink",
     },
     Hint {
@@ -76,11 +76,11 @@ const ghost = Mystery {
   question: "Why does the dead keeper's lamp point inland?",
   hints: [
     Hint {
-      told: "The beam creeps along the moor road, at just the pace of somebody walking.",
-      scrap: "a light that went for a walk",
+      told: "The light creeps along the moor road, at just the pace of somebody out for a walk.",
+      scrap: "a light out for a walk",
     },
     Hint {
-      told: "Where the beam ends, a shepherd found a girl's red boots, worn right through.",
+      told: "Where the beam ends, a shepherd found a pair of red boots, a girl's, worn right through.",
       scrap: "a pair of red boots",
     },
   ],
@@ -111,7 +111,7 @@ const beast = Mystery {
     },
     Hint {
       told: "The mayor, people now recalled, had never once been seen to walk forwards.",
-      scrap: "a mayor who walked sideways",
+      scrap: "a mayor who never walked forwards",
     },
   ],
   truths: [
@@ -137,7 +137,7 @@ const gold = Mystery {
   hints: [
     Hint {
       told: "He got a paper for it, folded tight, with a seal of green wax and seaweed.",
-      scrap: "a seal made of seaweed",
+      scrap: "a seal of wax and seaweed",
     },
     Hint {
       told: "It was a bill, for fifty years of herring. At the bottom it said: FINAL NOTICE.",
