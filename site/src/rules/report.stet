@@ -22,6 +22,8 @@ pub fn between(before: Corner, after: Corner) -> Report {
     }
   }
 
+  claim names_only(result, before.crowd.size)
+
   var report = Report { gifts: after.gifts[before.gifts.size..] }
   beat = after.tale.beats.get(before.tale.beats.size) else return report
   report.beat = beat
@@ -30,9 +32,7 @@ pub fn between(before: Corner, after: Corner) -> Report {
       is_right_about(report, done, beat, before.crowd[done], after.crowd[done])
     }
 
-    invariant every other: Int {
-      if report.reactions.has(other) or report.leavers.has(other) { other < id }
-    }
+    invariant names_only(report, id)
 
     if not listener.is_present() { continue }
     report.reactions[id] = listener.reaction_to(beat)
@@ -58,6 +58,13 @@ spec fn is_right_about(
     and report.leavers.has(id) == not after.is_present()
 }
 
+// It names nobody who stopped after the first `count`, and has nobody leave twice.
+spec fn names_only(report: Report, count: Int) -> Bool {
+  report.leavers.all_distinct(id => id) and every id: Int {
+    if report.reactions.has(id) or report.leavers.has(id) { 0 <= id < count }
+  }
+}
+
 // The move is really made, on a copy, so a forecast can't disagree with the rules. Returns none if
 // it can't be made.
 pub fn forecast(corner: Corner, move: Move) -> Report? {
@@ -68,8 +75,10 @@ pub fn forecast(corner: Corner, move: Move) -> Report? {
     }
   }
 
+  claim if result is some(report) { names_only(report, corner.crowd.size) }
   claim if result is some(report) {
-    report.gifts.sum(gift => gift.pence) == if move == :pass_hat { corner.on_offer() } else { 0 }
+    gain = if move == :pass_hat { corner.on_offer() } else { 0 }
+    report.gifts.sum(gift => gift.pence) == gain and report.takings() == gain
   }
 
   var after = copy corner
@@ -79,6 +88,13 @@ pub fn forecast(corner: Corner, move: Move) -> Report? {
 
 // Counts how many had each reaction, leaving out those that nobody had.
 pub fn Report.tally(self) -> List<(Reaction, Int)> {
+  claim every reaction: Reaction {
+    count = @reactions.values().count(had => had == reaction)
+    result.has((reaction, count)) == (count > 0)
+  }
+
+  claim result.all_distinct(((reaction, _)) => reaction)
+
   Reaction.all
     .map(reaction => (reaction, @reactions.count((_, had) => had == reaction)))
     .filter(((_, count)) => count > 0)
