@@ -18,11 +18,17 @@ pub data Bookmark { book: Book, seed: Int, moves: List<Move> = [], has_bowed: Bo
 pub Bookmark is Json
 
 pub fn Performance.new(book: Book, seed: Int) -> Performance {
+  claim never panics
+  claim terminates
+
   Performance { book, seed, evening: Evening(seed) }
 }
 
 // Returns false if the move can't be made.
 pub fn Performance.play(edit self, move: Move) -> Bool {
+  claim never panics
+  claim terminates
+
   before = copy @evening.corner
   if @evening.play(move) is none { return false }
   @latest = report.between(before, @evening.corner)
@@ -31,6 +37,9 @@ pub fn Performance.play(edit self, move: Move) -> Bool {
 
 // Returns false if the evening was already over.
 pub fn Performance.bow(edit self) -> Bool {
+  claim never panics
+  claim terminates
+
   if @evening.corner.is_over { return false }
   before = copy @evening.corner
   @evening.bow()
@@ -50,6 +59,9 @@ pub fn Performance.bookmark(self) -> Bookmark {
 // Returns none if the rules refuse one of its moves, as they may if it was saved by another version
 // of the page.
 pub fn Bookmark.resume(self) -> Performance? {
+  claim never panics
+  claim terminates
+
   var resumed = Performance(@book, @seed)
   for move in @moves {
     if not resumed.play(move) { return none }

@@ -197,6 +197,9 @@ fn Corner.collect(edit self) {
 
     pence = @crowd[giver].pay()
     if pence > 0 { @gifts.push(Gift { giver, pence }) }
+
+    // No purse has more than 30p, so the hat can't overflow.
+    prove @hat + pence == @crowd.sum(listener => listener.paid) <= 30 * @crowd.size
     @hat += pence
   }
 }

@@ -36,6 +36,7 @@ const roll: List<(Text, Trade)> =
 pub type Evening { pub readonly corner: Corner, town: List<Person>, group_sizes: List<Size> }
   claim @town.all_distinct(person => person.name)
   claim came_in_order(@corner, @town)
+  claim @town.size == early_comers + @group_sizes.sum()
   // How many have come depends on how many beats have been told, and not on which.
   claim @corner.crowd.size
     == early_comers + @group_sizes[..min(@corner.tale.beats.size, @group_sizes.size)].sum()
@@ -47,6 +48,8 @@ spec fn came_in_order(corner: Corner, town: [Person]) -> Bool {
 }
 
 pub fn Evening.new(seed: Int) -> Evening {
+  claim never panics
+  claim terminates
   claim result.corner.tale.beats.is_empty() and not result.corner.is_over
 
   var rng = random.new(seed)
@@ -60,7 +63,7 @@ pub fn Evening.new(seed: Int) -> Evening {
 }
 
 fn townsfolk(edit rng: random.Rng) -> List<Person> {
-  claim result.all_distinct(person => person.name)
+  claim result.size == town_size and result.all_distinct(person => person.name)
 
   // Each kind of mystery has the same number of admirers.
   var fancies = List.filled_by(town_size, i => Thread.all[i % Thread.all.size])
@@ -78,9 +81,10 @@ fn townsfolk(edit rng: random.Rng) -> List<Person> {
 
 fn welcome_next(edit corner: Corner, town: [Person], count: Size) {
   proved require town.all_distinct(person => person.name) and came_in_order(corner, town)
+  proved require corner.crowd.size + count <= town.size
   claim came_in_order(corner, town)
   claim corner.tale == old corner.tale and corner.is_over == old corner.is_over
-  claim corner.hat == old corner.hat
+  claim corner.hat == old corner.hat and corner.gifts == old corner.gifts
   claim corner.crowd.size == old corner.crowd.size + count
   claim every id, before in old corner.crowd { corner.crowd[id] == before }
   claim every id in old corner.crowd.size..corner.crowd.size {
@@ -91,8 +95,11 @@ fn welcome_next(edit corner: Corner, town: [Person], count: Size) {
 }
 
 pub fn Evening.play(edit self, move: Move) -> Beat? {
+  claim never panics
+  claim terminates
   claim result == (old @corner).beat_for(move)
   claim if result is none { self == old self }
+  claim @corner.gifts.starts_with(old @corner.gifts)
   claim @corner.hat == old @corner.hat + if result == :hat { (old @corner).on_offer() } else { 0 }
 
   // One beat is told, to those who were already there. Only then do the next people stop.
@@ -115,6 +122,8 @@ pub fn Evening.play(edit self, move: Move) -> Beat? {
 }
 
 pub fn Evening.bow(edit self) {
+  claim never panics
+  claim terminates
   claim @corner == after_bow(old @corner)
 
   @corner.bow()

@@ -14,6 +14,9 @@ pub data Episode { question: Thread, clues: List<Clue>, ending: Ending }
 pub data Memory { episodes: List<Episode>, stray_clues: List<Clue>, stray_answers: List<Answer> }
 
 pub fn remember(heard: [Beat]) -> Memory {
+  claim never panics
+  claim terminates
+
   // They take home nothing that they didn't hear.
   claim every episode in result.episodes { is_from(episode, heard) }
   claim every clue in result.stray_clues { is_stray(:clue(clue), heard) }

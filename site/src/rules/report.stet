@@ -13,7 +13,7 @@ pub data Report {
 
 // `after` is the same corner as `before`, one move or one bow later.
 pub fn between(before: Corner, after: Corner) -> Report {
-  require after.crowd.size >= before.crowd.size
+  proved require after.crowd.size >= before.crowd.size and after.gifts.size >= before.gifts.size
   claim result.beat == after.tale.beats.get(before.tale.beats.size)
   claim result.gifts == after.gifts[before.gifts.size..]
   claim if result.beat is some(beat) {
@@ -68,6 +68,8 @@ spec fn names_only(report: Report, count: Int) -> Bool {
 // The move is really made, on a copy, so a forecast can't disagree with the rules. Returns none if
 // it can't be made.
 pub fn forecast(corner: Corner, move: Move) -> Report? {
+  claim never panics
+  claim terminates
   claim result?.beat == corner.beat_for(move)
   claim if result is some(report) and report.beat is some(beat) {
     every id, listener in corner.crowd {
@@ -76,10 +78,9 @@ pub fn forecast(corner: Corner, move: Move) -> Report? {
   }
 
   claim if result is some(report) { names_only(report, corner.crowd.size) }
-  claim if result is some(report) {
-    gain = if move == :pass_hat { corner.on_offer() } else { 0 }
-    report.gifts.sum(gift => gift.pence) == gain and report.takings() == gain
-  }
+  spec gain = if move == :pass_hat { corner.on_offer() } else { 0 }
+  claim if result is some(report) { report.gifts.sum(gift => gift.pence) == gain }
+  claim if result is some(report) { report.takings() == gain }
 
   var after = copy corner
   _ = try after.play(move)
