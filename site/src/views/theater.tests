@@ -13,6 +13,7 @@ const ghost = "7fdcf0"
 const brass = "ffd166"
 const pleased = "b8f0c0"
 const puzzled = "ffab98"
+const weary = "d9cfe6"
 
 // Returns the color at a point that's `right` units from a fraction of the width from the middle.
 fn color_at(tab: BrowserTab, across: F64, right: F64, y: F64) -> Text {
@@ -50,6 +51,17 @@ test "pointing at a choice shows whom it would thrill and baffle, until the poin
   tab.hover(css("h1"))
   wait(1s)
   expect color_by(tab, hobbs, 0.0, 29.5) != pleased
+}
+
+test "pointing at a choice shows who would go" {
+  tab = open_corner()
+  tell(tab, six_beats)
+  tab.hover("Pass the hat")
+  wait(5s)
+
+  // The hat would take Hobbs's last spare beat. Only "restless, goes" is wide enough to reach here.
+  expect color_by(tab, hobbs, 42.0, 29.5) == weary and color_by(tab, old_kit, 42.0, 29.5) != weary
+  expect color_by(tab, old_kit, 0.0, 29.5) == weary
 }
 
 test "an offer shows at a listener's feet until they've paid" {
