@@ -90,8 +90,10 @@ pub fn forecast(corner: Corner, move: Move) -> Report? {
 // Counts how many had each reaction, leaving out those that nobody had.
 pub fn Report.tally(self) -> List<(Reaction, Int)> {
   claim every reaction: Reaction {
-    count = @reactions.values().count(had => had == reaction)
-    result.has((reaction, count)) == (count > 0)
+    every count: Int {
+      result.has((reaction, count))
+        == (count > 0 and count == @reactions.values().count(had => had == reaction))
+    }
   }
 
   claim result.all_distinct(((reaction, _)) => reaction)
