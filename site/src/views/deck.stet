@@ -71,7 +71,8 @@ view Choice(verb: Str, subject: Str, move: Move) {
   </MoveButton>
 }
 
-// While this is pointed at or focused, the street shows what its move would do.
+// Pointing at this or giving it the focus shows on the street what its move would do, until that
+// ends or a move is made.
 view MoveButton(move: Move, children: view(), ...button) {
   // A beat can't be taken back, so a double click mustn't spend two.
   action press() {
