@@ -17,6 +17,11 @@ pub const six_beats: List<Text> = [
   "Deepen the stolen bell", "Recap the stolen bell", "Resolve the stolen bell",
 ]
 
+// Resolving the bell after these leaves Dorcas and Mr. Pomfret with nothing to stay for.
+pub const bell_twice_recapped: List<Text> = [
+  "Open the stolen bell", "Recap the stolen bell", "Recap the stolen bell",
+]
+
 pub fn open_corner(address: Str = "/?crowd=7") -> BrowserTab {
   tab = open_blank_tab()
   tab.resize(1280, 800)

@@ -1,5 +1,5 @@
-import test_tabs { css, wait }
-import ../helpers { bow_early, figures, open_corner, six_beats, tell, text_of }
+import test_tabs { BrowserTab, css, wait }
+import ../helpers { bell_twice_recapped, bow_early, figures, open_corner, six_beats, tell, text_of }
 
 with test_tabs
 
@@ -42,6 +42,53 @@ test "the hat brings what was on offer, and nothing the second time" {
   tell(tab, ["Pass the hat"])
   expect text_of(tab, ".outcome").starts_with("The hat came back no heavier.")
   expect figures(tab)[2] == "51p"
+}
+
+// Returns the small print on a button, which has to be what a screen reader is told too.
+fn hints_on(tab: BrowserTab, label: Str) -> Text {
+  shown = tab.texts(css("[aria-label=\"{label}\"] small")).join(", ")
+  expect tab.attribute(label, "aria-description") == shown
+  shown
+}
+
+test "a button says nothing of leaving when nobody would go" {
+  tab = open_corner()
+  for heading in tab.texts(css(".mystery h2")) {
+    expect hints_on(tab, "Open {heading.lower_ascii()}") == "4 hooked"
+  }
+}
+
+test "each button says how many would go, and Resolve says what would then be on offer" {
+  tab = open_corner()
+  tell(tab, six_beats)
+  expect hints_on(tab, "Resolve the lighthouse") == "6 thrilled, 7 baffled, 3 go, then 37p on offer"
+  expect hints_on(tab, "Recap the lighthouse") == "7 caught up, 6 bored, 1 goes"
+  expect hints_on(tab, "Deepen the lighthouse") == "6 intrigued, 7 lost, 3 go"
+  expect hints_on(tab, "Pass the hat") == "51p on offer, 7 go"
+  expect hints_on(tab, "Take a bow") == "end, and collect 51p"
+
+  tell(tab, ["Resolve the lighthouse"])
+  expect hints_on(tab, "Pass the hat").starts_with("37p on offer")
+  expect text_of(tab, ".outcome")
+    == "6 thrilled, 7 baffled. Mr. Grice and Sister Agnes lost interest. Hobbs ran out of time."
+}
+
+test "Resolve doesn't count the offers of those whom it would thrill and send home" {
+  tab = open_corner()
+  tell(tab, bell_twice_recapped)
+  expect hints_on(tab, "Resolve the stolen bell") == "7 thrilled, 3 baffled, 2 go, then 8p on offer"
+  tell(tab, ["Resolve the stolen bell"])
+  bow_early(tab)
+  expect figures(tab)[2] == "8p"
+}
+
+test "Resolve says when it would leave no ring" {
+  tab = open_corner()
+  tell(tab, ["Open the stolen bell"] + List.filled(5, "Recap the stolen bell"))
+  expect hints_on(tab, "Resolve the stolen bell").ends_with(", then no ring")
+  tell(tab, ["Resolve the stolen bell"])
+  expect figures(tab)[1] == "5 of 6"
+  expect hints_on(tab, "Pass the hat") == "needs a ring of 6"
 }
 
 test "a double click spends one beat" {
