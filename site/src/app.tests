@@ -1,8 +1,6 @@
 import test_tabs { BrowserTab, css, wait }
-import ./helpers { bow_early, figures, open_corner, six_beats, tap_picture, tell, text_of }
+import ./helpers { bow_early, figures, label_of, open_corner, six_beats, tap_picture, tell, text_of }
 import ./rules/helpers as rule_helpers { random_telling }
-import ./rules/tale { Move, Thread }
-import ./words/saltmarrow
 
 with test_tabs
 
@@ -28,18 +26,6 @@ test "a reload keeps the evening in progress" {
   tab.reload()
   expect figures(tab) == ["9", "6", "51p"]
 }
-
-fn label_of(move: Move) -> Text {
-  match move {
-    :open(thread) => "Open {name_of(thread)}"
-    :deepen(thread) => "Deepen {name_of(thread)}"
-    :recap(thread) => "Recap {name_of(thread)}"
-    :resolve(thread) => "Resolve {name_of(thread)}"
-    :pass_hat => "Pass the hat"
-  }
-}
-
-fn name_of(thread: Thread) -> Text { saltmarrow.words.mystery(thread).name }
 
 fn all_that_shows(tab: BrowserTab) -> List<Text> {
   ["The tale", "The crowd"].map(pane => {

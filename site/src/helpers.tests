@@ -10,6 +10,8 @@
 //   6  Bess (treasure, 8)
 //   7  Hafiz (crime, 15), Tam (ghosts, 10)
 import test_tabs { BrowserTab, css, open_blank_tab, wait }
+import ./rules/tale { Move, Thread }
+import ./words/saltmarrow
 
 // These leave the bell resolved and the lighthouse open, with 51p on offer.
 pub const six_beats: List<Text> = [
@@ -36,6 +38,19 @@ pub fn tell(tab: BrowserTab, choices: [Text]) {
     wait(600ms)
   }
 }
+
+// Returns the label of a move's button, in the first tale.
+pub fn label_of(move: Move) -> Text {
+  match move {
+    :open(thread) => "Open {name_of(thread)}"
+    :deepen(thread) => "Deepen {name_of(thread)}"
+    :recap(thread) => "Recap {name_of(thread)}"
+    :resolve(thread) => "Resolve {name_of(thread)}"
+    :pass_hat => "Pass the hat"
+  }
+}
+
+fn name_of(thread: Thread) -> Text { saltmarrow.words.mystery(thread).name }
 
 pub fn bow_early(tab: BrowserTab) {
   tab.click("Take a bow")

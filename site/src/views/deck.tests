@@ -1,5 +1,8 @@
 import test_tabs { BrowserTab, css, wait }
-import ../helpers { bell_twice_recapped, bow_early, figures, open_corner, six_beats, tell, text_of }
+import ../helpers {
+  bell_twice_recapped, bow_early, figures, label_of, open_corner, six_beats, tell, text_of,
+}
+import ../rules/helpers as rule_helpers { random_telling }
 
 with test_tabs
 
@@ -89,6 +92,37 @@ test "Resolve says when it would leave no ring" {
   tell(tab, ["Resolve the stolen bell"])
   expect figures(tab)[1] == "5 of 6"
   expect hints_on(tab, "Pass the hat") == "needs a ring of 6"
+}
+
+fn here_now(tab: BrowserTab) -> List<Text> {
+  if not tab.is_visible("Here now") { return [] }
+  tab.texts(css(".people:first-of-type .name"))
+}
+
+test "through whole evenings, what a button warns of is just what pressing it does" {
+  set_time_limit(4m)
+  seed = each(1, 2, 3)
+  tab = open_corner(address: "/?crowd={seed}")
+  tab.click("The crowd")
+  for move in random_telling(seed) {
+    hints = hints_on(tab, label_of(move)).split_text(", ").list().map(hint => Text(hint))
+    before = here_now(tab)
+    tell(tab, [label_of(move)])
+    after = here_now(tab)
+
+    var happened: List<Text> = match before.count(name => not after.has(name)) {
+      0 => []
+      1 => ["1 goes"]
+      gone => ["{gone} go"]
+    }
+
+    if move is :resolve(_) {
+      collected = hints_on(tab, "Take a bow").strip_prefix("end, and collect ")
+      happened.push(collected.map(pence => "then {pence} on offer") else "then no ring")
+    }
+
+    expect hints.filter(hint => hint.contains(" go") or hint.starts_with("then")) == happened
+  }
 }
 
 test "a double click spends one beat" {
