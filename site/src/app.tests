@@ -1,5 +1,7 @@
 import test_tabs { BrowserTab, css, wait }
-import ./helpers { bow_early, figures, label_of, open_corner, six_beats, tap_picture, tell, text_of }
+import ./helpers {
+  bow_early, figures, label_of, open_corner, six_beats, tap_picture, tell, text_of,
+}
 import ./rules/helpers as rule_helpers { random_telling }
 
 with test_tabs

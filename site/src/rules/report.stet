@@ -9,6 +9,7 @@ pub data Report {
   reactions: Map<Int, Reaction> = Map(),
   leavers: List<Int> = [],
   gifts: List<Gift> = [],
+  on_offer: Int? = none,  // This is straight afterward, and is none if there's then no ring.
 }
 
 // `after` is the same corner as `before`, one move or one bow later.
@@ -16,6 +17,7 @@ pub fn between(before: Corner, after: Corner) -> Report {
   proved require after.crowd.size >= before.crowd.size and after.gifts.size >= before.gifts.size
   claim result.beat == after.tale.beats.get(before.tale.beats.size)
   claim result.gifts == after.gifts[before.gifts.size..]
+  claim result.on_offer == if after.ring() >= 6 { some(after.on_offer()) } else { none }
   claim if result.beat is some(beat) {
     every id, listener in before.crowd {
       is_right_about(result, id, beat, listener, after.crowd[id])
@@ -25,6 +27,7 @@ pub fn between(before: Corner, after: Corner) -> Report {
   claim names_only(result, before.crowd.size)
 
   var report = Report { gifts: after.gifts[before.gifts.size..] }
+  if after.has_ring() { report.on_offer = after.on_offer() }
   beat = after.tale.beats.get(before.tale.beats.size) else return report
   report.beat = beat
   for id, listener in before.crowd {

@@ -3,7 +3,7 @@
   display: grid;
   grid-template-columns: repeat(5, minmax(0, 1fr)) 10.5rem;
   gap: 0.5rem;
-  min-height: 10.4rem;
+  min-height: 13.1rem;
 }
 
 article {
@@ -46,23 +46,37 @@ small { display: block; font-size: 0.72rem; font-weight: 400; line-height: 1.2; 
 
 .choice > * { pointer-events: none }
 .choice small span { white-space: nowrap }
-.choice b { font-size: 0.88rem; font-weight: 600 }
+.choice b { font-size: 0.88rem; font-weight: 600; line-height: 1.15 }
 .choice:hover:enabled { border-color: var(--thread, var(--brass)); background: var(--edge) }
 .open .choice:not(:hover) { background: color-mix(in oklab, var(--thread) 14%, var(--raised)) }
-.open .choice { flex-flow: row; justify-content: space-between; text-align: right }
+.open .choice { display: grid; flex: auto; grid-template-columns: 1fr auto; gap: 0; align-content: center; text-align: left }
+.open .choice small { grid-column: 1 / -1 }
+.open .choice .leaving { grid-area: 1 / 2 }
 .choice.ready, .choice.ready:hover:enabled { background: var(--brass); color: var(--ink) }
 .ready small { color: inherit }
+.choice .leaving { padding: 0 0.4rem; border-radius: 1rem; background: #b3261e; color: #fff; font-weight: 700; white-space: nowrap }
+.choice .afterward { color: var(--brass) }
 
 /* Where six columns won't fit, each card is a row. */
 @media (max-width: 77rem) {
   .deck { grid-template-columns: repeat(2, minmax(0, 1fr)); gap: 0.3rem }
-  article { flex-direction: row; min-height: 4rem; padding: 0.25rem }
+  article { flex-direction: row; min-height: 4.8rem; padding: 0.25rem }
   header { flex: 0 0 34%; gap: 0.3rem; font-size: 0.95rem }
   h2 { font-size: 0.88rem }
   small { font-size: 0.66rem }
   .choice { padding-inline: 0.15rem }
-  .open .choice { flex-flow: column; justify-content: center; text-align: center }
+  .open .choice { display: flex; flex: 1; gap: 0.1rem; text-align: center }
+  .open .choice:last-child { flex: 1.6 }
   .truth { font-size: 0.88rem }
+}
+
+/* Three buttons need the whole width of a narrow card. */
+@media (max-width: 52rem) {
+  article { min-height: 4rem }
+  .open { flex-wrap: wrap }
+  .open header { flex-basis: 100% }
+  .open header div { display: flex; flex-wrap: wrap; align-items: baseline; column-gap: 0.5rem }
+  .open .choice:last-child { flex: 1.2 }
 }
 
 @media (max-width: 44rem) {

@@ -59,21 +59,22 @@ view MysteryCard(thread: Thread) {
 }
 
 view Choice(verb: Str, subject: Str, move: Move) {
-  live hint = report.forecast(game.corner, move).map(commentary.reactions) else ""
+  live hint = report.forecast(game.corner, move).map(commentary.reactions)
 
-  <MoveButton move={move} aria-label="{verb} {subject}" aria-description={@hint}>
-    <b>{verb}</b>
-    <small>
-      for i, part in @hint.split_text(", ").list() key i {
-        if i > 0 { ", " } <span>{part}</span>
-      }
-    </small>
-  </MoveButton>
+  <MoveButton verb={verb} move={move} hint={@hint} aria-label="{verb} {subject}"/>
 }
 
-// Pointing at this or giving it the focus shows on the street what its move would do, until that
-// ends or a move is made.
-view MoveButton(move: Move, children: view(), ...button) {
+// Besides its hint, this says what its move would cost. Pointing at it or giving it the focus shows
+// on the street what the move would do, until that ends or a move is made.
+view MoveButton(verb: Str, move: Move, hint: Text?, ...button) {
+  live forecast = report.forecast(game.corner, move)
+  live leaving = if @forecast is some(forecast) { commentary.leaving(forecast) } else { none }
+  live afterward = if move is :resolve(_) {
+    @forecast.map(commentary.offer_afterward)
+  } else {
+    none
+  }
+
   // A beat can't be taken back, so a double click mustn't spend two.
   action press() {
     skip if running
@@ -84,7 +85,8 @@ view MoveButton(move: Move, children: view(), ...button) {
 
   <button
     class="choice"
-    disabled={game.corner.beat_for(move) is none}
+    aria-description={[hint, @leaving, @afterward].filter_map(part => part).join(", ")}
+    disabled={@forecast is none}
     on.click={press()}
     on.pointerenter={game.consider(move)}
     on.pointerleave={game.consider(none)}
@@ -92,38 +94,50 @@ view MoveButton(move: Move, children: view(), ...button) {
     on.blur={game.consider(none)}
     ...
   >
-    children()
+    <b>{verb}</b>
+    if hint is some(words) {
+      <small>
+        for i, part in words.split_text(", ").list() key i {
+          if i > 0 { ", " } <span>{part}</span>
+        }
+      </small>
+    }
+    if @leaving is some(words) { <small class="leaving">{words}</small> }
+    if @afterward is some(words) { <small class="afterward">{words}</small> }
   </button>
 }
 
 view HatCard() {
   live on_offer = game.corner.on_offer()
-  live is_late = game.corner.beats_left() == 0
   live is_told = not game.corner.has_more_to_tell()
   live has_ring = game.corner.has_ring()
+  live hat_hint = if game.corner.beats_left() == 0 {
+    "no beats left"
+  } else if @has_ring {
+    "{@on_offer}p on offer"
+  } else {
+    "needs a ring of {ring_size}"
+  }
+
+  live bow_hint = if @has_ring { "end, and collect {@on_offer}p" } else { "end, with no last hat" }
 
   <article class="hat">
     <MoveButton
+      verb="Pass the hat"
       move={:pass_hat}
+      hint={@hat_hint}
       class.ready={@has_ring and @on_offer > 0 and not @is_told}
       aria-label="Pass the hat"
+    />
+    <button
+      class="choice"
+      class.ready={@is_told}
+      aria-label="Take a bow"
+      aria-description={@bow_hint}
+      on.click={ask_to_bow()}
     >
-      <b>"Pass the hat"</b>
-      <small>
-        if @is_late {
-          "no beats left"
-        } else if @has_ring {
-          "{@on_offer}p on offer"
-        } else {
-          "needs a ring of {ring_size}"
-        }
-      </small>
-    </MoveButton>
-    <button class="choice" class.ready={@is_told} aria-label="Take a bow" on.click={ask_to_bow()}>
       <b>"Take a bow"</b>
-      <small>
-        if @has_ring { "end, and collect {@on_offer}p" } else { "end, with no last hat" }
-      </small>
+      <small>{@bow_hint}</small>
     </button>
   </article>
 }

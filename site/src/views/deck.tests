@@ -1,4 +1,4 @@
-import test_tabs { BrowserTab, css, wait }
+import test_tabs { BoundingBox, BrowserTab, css, wait }
 import ../helpers {
   bell_twice_recapped, bow_early, figures, label_of, open_corner, six_beats, tell, text_of,
 }
@@ -23,7 +23,7 @@ test "each choice says whom it would please, and the caption says whom it did" {
   expect text_of(tab, ".outcome") == "4 intrigued, 6 lost. Mr. Pomfret ran out of time."
   expect figures(tab) == ["12", "9", "0p"]
   expect text_of(tab, ".mystery.thread-crime small")
-    == "2 of 2 clues, 4 fans |  | 8 caught up, 3 bored | 3 thrilled, 8 baffled"
+    == "2 of 2 clues, 4 fans | 8 caught up, 3 bored | 3 thrilled, 8 baffled | 2 go | then 19p on offer"
   expect tab.is_disabled("Deepen the stolen bell")
 
   // Mr. Pomfret has gone, and only Sister Agnes is left.
@@ -37,7 +37,7 @@ test "each choice says whom it would please, and the caption says whom it did" {
 test "the hat brings what was on offer, and nothing the second time" {
   tab = open_corner()
   tell(tab, six_beats)
-  expect text_of(tab, ".hat small") == "51p on offer | end, and collect 51p"
+  expect text_of(tab, ".hat small") == "51p on offer | 7 go | end, and collect 51p"
   tell(tab, ["Pass the hat"])
   expect text_of(tab, ".outcome")
     == "11 listeners gave 51p. 6 people lost interest. Hobbs ran out of time."
@@ -122,6 +122,43 @@ test "through whole evenings, what a button warns of is just what pressing it do
     }
 
     expect hints.filter(hint => hint.contains(" go") or hint.starts_with("then")) == happened
+  }
+}
+
+fn holds(outer: BoundingBox, inner: BoundingBox) -> Bool {
+  outer.x <= inner.x
+    and outer.y <= inner.y
+    and inner.x + inner.width <= outer.x + outer.width
+    and inner.y + inner.height <= outer.y + outer.height
+}
+
+fn expect_each_inside(tab: BrowserTab, parts: Str, wholes: Str) {
+  outers = tab.bounding_boxes(css(wholes))
+  for part in tab.bounding_boxes(css(parts)) { expect outers.any(outer => holds(outer, part)) }
+}
+
+test "all that the buttons say fits, with every mystery open in the tale with the longest names" {
+  set_time_limit(120s)
+  tab = open_corner()
+  saved = tab.stored(:session, "evening") else panic("an evening is saved as it begins")
+  tab.store(:session, "evening", saved.replace("saltmarrow", "palace"))
+  tab.reload()
+  expect tab.is_visible("Open the nine hundredth door")
+  street = tab.bounding_box(css("canvas"))
+  names = tab.texts(css(".mystery h2")).map(heading => heading.lower_ascii())
+  tell(tab, names.map(name => "Open {name}") + ["Recap {names[0]}", "Recap {names[1]}"])
+  expect tab.count(css(".leaving")) == 16 and tab.count(css(".afterward")) == 5
+
+  // The window is 1280 by 800.
+  view = BoundingBox { x: 0.0, y: 0.0, width: 1280.0, height: 800.0 }
+  expect tab.bounding_boxes(css(".choice")).all(button => holds(view, button))
+  expect tab.bounding_box(css("canvas")) == street
+
+  for width in [1280, 1233, 1000, 833, 705, 390, 320] {
+    tab.resize(width, 800)
+    expect not tab.overflows_horizontally(css("html"))
+    expect_each_inside(tab, ".choice", ".deck article")
+    expect_each_inside(tab, ".choice :is(b, small, span)", ".choice")
   }
 }
 

@@ -16,6 +16,19 @@ pub fn reactions(report: Report) -> Text {
   report.tally().map(((reaction, count)) => "{count} {reaction.label}").join(", ")
 }
 
+// For example, "3 go". It's none if nobody would.
+pub fn leaving(forecast: Report) -> Text? {
+  match forecast.leavers.size {
+    0 => none
+    1 => "1 goes"
+    count => "{count} go"
+  }
+}
+
+pub fn offer_afterward(forecast: Report) -> Text {
+  if forecast.on_offer is some(pence) { "then {pence}p on offer" } else { "then no ring" }
+}
+
 pub fn outcome(corner: Corner, report: Report) -> Text {
   if corner.is_over {
     return "{last_hat(corner, report)} Tap a lit window to read the story told there."
