@@ -21,7 +21,9 @@ pub const six_beats: List<Text> = [
 
 // Resolving the bell after these leaves Dorcas and Mr. Pomfret with nothing to stay for.
 pub const bell_twice_recapped: List<Text> = [
-  "Open the stolen bell", "Recap the stolen bell", "Recap the stolen bell",
+  "Open the stolen bell",
+  "Recap the stolen bell",
+  "Recap the stolen bell",
 ]
 
 pub fn open_corner(address: Str = "/?crowd=7") -> BrowserTab {

@@ -1,7 +1,7 @@
 // One tale, told to one crowd. This is all that a reload has to bring back.
 import json { Json }
 import ./rules/evening { Evening }
-import ./rules/report { Report }
+import ./rules/report { Report, comes_true }
 import ./rules/tale { Move }
 import ./words/book { Book }
 
@@ -28,6 +28,11 @@ pub fn Performance.new(book: Book, seed: Int) -> Performance {
 pub fn Performance.play(edit self, move: Move) -> Bool {
   claim never panics
   claim terminates
+
+  // What a button promises is what pressing it does, whoever stops after the beat.
+  spec promise = report.forecast(old @evening.corner, move)
+  claim result == (promise is not none)
+  claim if promise is some(promised) { comes_true(promised, old @evening.corner, @evening.corner) }
 
   before = copy @evening.corner
   if @evening.play(move) is none { return false }

@@ -119,6 +119,7 @@ pub fn Corner.welcome(edit self, person: Person) {
   claim self == Corner { ..old self, crowd: @crowd }
   claim @crowd.size == old @crowd.size + 1 and @crowd[..old @crowd.size] == old @crowd
   claim has_just_stopped(@crowd[old @crowd.size], person, @tale)
+  claim has_same_figures(self, old self)
 
   @crowd.push(Listener(person, @tale.beats.size))
 }
@@ -130,6 +131,15 @@ pub spec fn has_just_stopped(listener: Listener, person: Person, tale: Tale) -> 
     and listener.heard.is_empty()
     and listener.paid == 0
     and listener.is_present()
+}
+
+pub spec fn gone_from(crowd: [Listener]) -> Int {
+  crowd.count(listener => not listener.is_present())
+}
+
+// Newcomers change none of these.
+pub spec fn has_same_figures(a: Corner, b: Corner) -> Bool {
+  a.ring() == b.ring() and a.on_offer() == b.on_offer() and gone_from(a.crowd) == gone_from(b.crowd)
 }
 
 // Makes the move, if it can be made, and returns the beat that the street heard.
@@ -151,6 +161,12 @@ pub fn Corner.play(edit self, move: Move) -> Beat? {
   _ = @tale.tell(move)
   for edit listener in @crowd { listener.hear(beat) }
   beat
+}
+
+pub spec fn after_move(corner: Corner, move: Move) -> Corner {
+  var after = corner
+  _ = after.play(move)
+  after
 }
 
 pub spec fn after_beat(listener: Listener, beat: Beat) -> Listener {

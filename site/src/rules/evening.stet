@@ -1,7 +1,7 @@
 // An evening: a corner, and the townsfolk who'll come by it. The seed decides who comes when, and
 // the teller's moves don't, so the same crowd can be tried again.
 import random
-import ./corner { Corner, after_beat, has_just_stopped }
+import ./corner { Corner, after_beat, after_move, has_just_stopped, has_same_figures }
 import ./person { Person, Trade }
 import ./tale { Beat, Move, Thread }
 
@@ -85,6 +85,7 @@ fn welcome_next(edit corner: Corner, town: [Person], count: Size) {
   claim came_in_order(corner, town)
   claim corner.tale == old corner.tale and corner.is_over == old corner.is_over
   claim corner.hat == old corner.hat and corner.gifts == old corner.gifts
+  claim has_same_figures(corner, old corner)
   claim corner.crowd.size == old corner.crowd.size + count
   claim every id, before in old corner.crowd { corner.crowd[id] == before }
   claim every id in old corner.crowd.size..corner.crowd.size {
@@ -101,6 +102,7 @@ pub fn Evening.play(edit self, move: Move) -> Beat? {
   claim if result is none { self == old self }
   claim @corner.gifts.starts_with(old @corner.gifts)
   claim @corner.hat == old @corner.hat + if result == :hat { (old @corner).on_offer() } else { 0 }
+  claim has_same_figures(@corner, after_move(old @corner, move))
 
   // One beat is told, to those who were already there. Only then do the next people stop.
   claim if result is some(beat) {

@@ -1,5 +1,5 @@
 // What a move did to the crowd, or would do.
-import ./corner { Corner, Gift, after_beat }
+import ./corner { Corner, Gift, after_beat, after_move, gone_from }
 import ./listener { Listener, Reaction }
 import ./tale { Beat, Move }
 
@@ -15,6 +15,10 @@ pub data Report {
 // `after` is the same corner as `before`, one move or one bow later.
 pub fn between(before: Corner, after: Corner) -> Report {
   proved require after.crowd.size >= before.crowd.size and after.gifts.size >= before.gifts.size
+  proved require every id, listener in before.crowd {
+    listener.is_present() or not after.crowd[id].is_present()
+  }
+
   claim result.beat == after.tale.beats.get(before.tale.beats.size)
   claim result.gifts == after.gifts[before.gifts.size..]
   claim result.on_offer == if after.ring() >= 6 { some(after.on_offer()) } else { none }
@@ -25,6 +29,9 @@ pub fn between(before: Corner, after: Corner) -> Report {
   }
 
   claim names_only(result, before.crowd.size)
+  claim if result.beat is not none {
+    result.leavers.size == gone_from(after.crowd[..before.crowd.size]) - gone_from(before.crowd)
+  }
 
   var report = Report { gifts: after.gifts[before.gifts.size..] }
   if after.has_ring() { report.on_offer = after.on_offer() }
@@ -36,6 +43,7 @@ pub fn between(before: Corner, after: Corner) -> Report {
     }
 
     invariant names_only(report, id)
+    invariant report.leavers.size == gone_from(after.crowd[..id]) - gone_from(before.crowd[..id])
 
     if not listener.is_present() { continue }
     report.reactions[id] = listener.reaction_to(beat)
@@ -68,6 +76,12 @@ spec fn names_only(report: Report, count: Int) -> Bool {
   }
 }
 
+// Just so many have gone, and just so much is on offer, or else there's no ring.
+pub spec fn comes_true(promised: Report, before: Corner, after: Corner) -> Bool {
+  promised.leavers.size == gone_from(after.crowd) - gone_from(before.crowd)
+    and promised.on_offer == if after.ring() >= 6 { some(after.on_offer()) } else { none }
+}
+
 // The move is really made, on a copy, so a forecast can't disagree with the rules. Returns none if
 // it can't be made.
 pub fn forecast(corner: Corner, move: Move) -> Report? {
@@ -81,6 +95,7 @@ pub fn forecast(corner: Corner, move: Move) -> Report? {
   }
 
   claim if result is some(report) { names_only(report, corner.crowd.size) }
+  claim if result is some(report) { comes_true(report, corner, after_move(corner, move)) }
   spec gain = if move == :pass_hat { corner.on_offer() } else { 0 }
   claim if result is some(report) { report.gifts.sum(gift => gift.pence) == gain }
   claim if result is some(report) { report.takings() == gain }
