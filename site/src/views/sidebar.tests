@@ -1,5 +1,7 @@
 import test_tabs { css, wait }
-import ../helpers { open_corner, six_beats, tap_picture, tell, text_of }
+import ../helpers {
+  bell_twice_recapped, bow_early, open_corner, six_beats, tap_picture, tell, text_of,
+}
 
 with test_tabs
 
@@ -47,6 +49,20 @@ test "the list has everyone, and someone who left early already has a story" {
 
   tab.click("Back to everyone")
   expect tab.is_visible("Hobbs")
+}
+
+test "someone who's thrilled, and has nothing left to wait for, had their answer and left" {
+  tab = open_corner()
+  tell(tab, bell_twice_recapped + ["Resolve the stolen bell"])
+  expect text_of(tab, ".outcome")
+    == "7 thrilled, 3 baffled. Dorcas and Mr. Pomfret had their answer and left."
+
+  bow_early(tab)
+  tell(tab, ["Back to everyone", "Dorcas"])
+  expect text_of(tab, ".summary")
+    == "Heard beats 1 to 4, and had their answer and left. Gave nothing, from a purse of 12p."
+  expect text_of(tab, ".story p:last-child")
+    == "That was all I'd wanted to know, so I came home happy."
 }
 
 test "the tale's pane has each line as it was spoken" {
