@@ -79,13 +79,20 @@ spec fn Listener.loose_ends(self) -> Int {
   Thread.all.count(thread => @cares_about(thread) and not is_answered(@heard, thread))
 }
 
+// The last beat that they heard thrilled them, and left them waiting for nothing.
+spec fn Listener.had_all_they_wanted(self) -> Bool {
+  @heard.last() is some(:answer(answer))
+    and is_asked(@heard[..@heard.size - 1], answer.thread)
+    and @loose_ends() == 0
+}
+
 pub fn Listener.time_left(self) -> Int { @person.spare_time - @heard.size }
 
 // Returns why they've gone, or none if they're still here.
 pub fn Listener.departure(self) -> Departure? {
   // The reason that's given is a true one.
   claim if result == :confused { @confusion >= @person.trade.patience }
-  claim if result == :incurious { @curiosity == 0 }
+  claim if result == :incurious { @curiosity == 0 and not @had_all_they_wanted() }
   claim if result == :out_of_time { @heard.size == @person.spare_time }
 
   if @confusion >= @person.trade.patience { return :confused }

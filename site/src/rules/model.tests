@@ -1,5 +1,6 @@
 // A slow, plain version of the rules, with its own numbers. Each mind is given only the beats that
 // it hears. It must share no code with the rules that it checks.
+import ../words/commentary
 import ./evening { Evening }
 import ./helpers { random_telling }
 import ./person { Person }
@@ -15,6 +16,7 @@ data Mind {
   curiosity: Int = 5,
   confusion: Int = 0,
   paid: Int = 0,
+  last_felt: Text = "",
 }
 
 fn Mind.is_here(self) -> Bool {
@@ -22,6 +24,15 @@ fn Mind.is_here(self) -> Bool {
 }
 
 fn Mind.waiting(self) -> Int { @asked.count(thread => not @answered.has(thread)) }
+
+// Returns the page's words for why they went, or none if they haven't.
+fn Mind.reason(self) -> Text? {
+  if @is_here() { return none }
+  if @confusion >= @person.trade.patience { return "left confused" }
+  if @curiosity > 0 { return "ran out of time" }
+  if @last_felt == "thrilled" and @waiting() == 0 { return "had their answer and left" }
+  "lost interest"
+}
 
 // Returns the word that the page shows for their reaction.
 fn Mind.hear(edit self, beat: Beat) -> Text {
@@ -50,6 +61,7 @@ fn Mind.hear(edit self, beat: Beat) -> Text {
   if @waiting() == 0 { @curiosity -= 2 }
   @curiosity = @curiosity.clamp(0, 10)
   @confusion = max(0, @confusion + confusion)
+  @last_felt = word
   word
 }
 
@@ -97,6 +109,7 @@ fn compare(seed: Int) -> Int {
       expect listener.heard == mind.heard and listener.is_present() == mind.is_here()
       expect (listener.curiosity, listener.confusion, listener.paid)
         == (mind.curiosity, mind.confusion, mind.paid)
+      expect listener.departure().map(why => Text(commentary.how_they_left(why))) == mind.reason()
     }
   }
 
