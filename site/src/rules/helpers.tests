@@ -25,6 +25,11 @@ pub fn having_heard(beats: [Beat], trade: Trade = :sailor) -> Listener {
   listener
 }
 
+// They leave on their answer, still a little confused by a clue to some other mystery.
+pub fn satisfied_but_puzzled() -> Listener {
+  having_heard([:opening(:love), :hat, :hat, clue(:gold, 0), answer(:love, 0)])
+}
+
 pub const all_moves: List<Move> = [Move.pass_hat] + Thread.all.flat_map(thread => [
   Move.open(thread),
   :deepen(thread),

@@ -24,7 +24,7 @@ pub table Reaction | label: Str  | curiosity: Int | confusion: Int {
   restless         | "restless"  | -2             | 0
 }
 
-pub type Departure = confused | incurious | out_of_time
+pub type Departure = confused | satisfied | incurious | out_of_time
 
 pub type Listener {
   pub readonly person: Person,
@@ -93,10 +93,19 @@ pub fn Listener.departure(self) -> Departure? {
   // The reason that's given is a true one.
   claim if result == :confused { @confusion >= @person.trade.patience }
   claim if result == :incurious { @curiosity == 0 and not @had_all_they_wanted() }
+  claim if result == :satisfied { @curiosity == 0 and @had_all_they_wanted() }
   claim if result == :out_of_time { @heard.size == @person.spare_time }
 
+  // Where several are true, confusion comes first and time comes last.
+  claim if @confusion >= @person.trade.patience { result == :confused }
+  claim if @curiosity == 0 { result != :out_of_time }
+
   if @confusion >= @person.trade.patience { return :confused }
-  if @curiosity == 0 { return :incurious }
+  if @curiosity == 0 {
+    was_thrilled = @heard.last() is some(beat) and @reaction_to(beat) == :thrilled
+    return if was_thrilled and @waiting_for().is_empty() { :satisfied } else { :incurious }
+  }
+
   if @time_left() == 0 { return :out_of_time }
   none
 }

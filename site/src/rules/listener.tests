@@ -1,4 +1,4 @@
-import ./helpers { answer, clue, having_heard }
+import ./helpers { answer, clue, having_heard, satisfied_but_puzzled }
 
 test "an answer thrills those who heard its question raised or recapped, and baffles the rest" {
   reveal_love = answer(:love, 1)
@@ -45,6 +45,20 @@ test "each of the three reasons sends someone home" {
   gripping: List<Beat> = [:opening(:love), clue(:love, 0), clue(:love, 1), :opening(:gold)]
   expect having_heard(gripping, trade: :banker).departure() is none
   expect having_heard(gripping + [clue(:gold, 0)], trade: :banker).departure() == :out_of_time
+}
+
+test "only a last thrill that leaves nothing to wait for makes a leaver satisfied" {
+  expect satisfied_but_puzzled().confusion == 1
+  expect satisfied_but_puzzled().departure() == :satisfied
+
+  // This answer takes the last of their curiosity, but the other question is still hanging.
+  two: List<Beat> = [:opening(:love), :opening(:crime)] + List.filled(4, Beat.hat)
+  expect having_heard(two + [answer(:love, 0)]).departure() == :incurious
+  expect having_heard([:hat, answer(:love, 0)]).departure() == :incurious
+
+  // An answer that leaves them some curiosity doesn't hide that their time was up.
+  told: List<Beat> = [:opening(:love), clue(:love, 0), clue(:love, 1), :recap(:love)]
+  expect having_heard(told + [answer(:love, 2)], trade: :banker).departure() == :out_of_time
 }
 
 test "an answer is worth 1p, 3p or 6p, by the clues that this listener heard" {

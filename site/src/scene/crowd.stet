@@ -37,9 +37,10 @@ fn draw_overhead(pen: Pen, shot: Shot, id: Int) {
   if shot.fresh_gift(id) is some(pence) {
     tag(pen, "+{pence}p", brass, 0.0, -14.0)
   } else if shot.fresh_reaction(id) is some(reaction) {
-    tag(pen, reaction.label, color_for(reaction), 0.0, -14.0)
+    tag(pen, reaction.label, color_for(face_for(reaction)), 0.0, -14.0)
   } else if listener.departure() is some(departure) {
-    tag(pen, parting_word(departure), "#d9cfe6", 0.0, -14.0)
+    color = color_for(if departure == :satisfied { :contented } else { :weary })
+    tag(pen, parting_word(departure), color, 0.0, -14.0)
   } else if not shot.corner.is_over {
     bubble.draw(pen, listener, shot.width * 0.095)
   }
@@ -51,7 +52,7 @@ fn draw_underfoot(pen: Pen, shot: Shot, id: Int) {
   if not listener.is_present() or shot.corner.is_over { return }
   if shot.forecast is some(forecast) and forecast.reactions.get(id) is some(reaction) {
     words = if forecast.leavers.has(id) { "{reaction.label}, goes" } else { "{reaction.label}" }
-    at(pen, 0.0, -22.0, 0.92, () => tag(pen, words, color_for(reaction), 0.0, 0.0))
+    at(pen, 0.0, -22.0, 0.92, () => tag(pen, words, color_for(face_for(reaction)), 0.0, 0.0))
   }
 
   if listener.paid > 0 {
@@ -61,16 +62,15 @@ fn draw_underfoot(pen: Pen, shot: Shot, id: Int) {
   }
 }
 
-fn color_for(reaction: Reaction) -> Str {
-  match face_for(reaction) {
-    :keen | :delighted => "#b8f0c0"
-    :puzzled => "#ffab98"
-    :calm | :weary => "#d9cfe6"
-  }
+table color_for(face: Face) -> Str {
+  :keen or :delighted or :contented => "#b8f0c0"
+  :puzzled                          => "#ffab98"
+  :calm or :weary                   => "#d9cfe6"
 }
 
 table parting_word(departure: Departure) -> Str {
   :confused    => "I give up"
+  :satisfied   => "well told"
   :incurious   => "ho hum"
   :out_of_time => "must dash"
 }
@@ -142,6 +142,7 @@ table face_for(reaction: Reaction) -> Face {
 }
 
 fn resting_face(listener: Listener) -> Face {
+  if listener.departure() == :satisfied { return :contented }
   if listener.confusion > 0 { return :puzzled }
   match listener.curiosity {
     0..=3 => :weary

@@ -5,7 +5,7 @@ import ../rules/person { Person, Trade }
 import ./emblem
 import ./paint { Pen, at, block, disc, hoop, ink, line, oval, shape }
 
-pub type Face = calm | keen | delighted | puzzled | weary
+pub type Face = calm | keen | delighted | contented | puzzled | weary
 
 // `gaze` runs from -1, for left, to 1. `stride` is how far the legs are swung, from -1 to 1.
 pub data Pose { face: Face = :calm, gaze: F64 = 0.0, stride: F64 = 0.0, is_blinking: Bool = false }
@@ -85,7 +85,7 @@ fn draw_head(pen: Pen, person: Person, pose: Pose) {
 
 fn draw_face(pen: Pen, pose: Pose) {
   for side in [-1.0, 1.0] { disc(pen, "rgb(220 80 80 / 0.25)", side * 7.5, 4.0, 2.6) }
-  if pose.face == :delighted {
+  if pose.face is :delighted | :contented {
     line(pen, ink, 1.5, "M-7 0q2-4 4.5 0M2.5 0q2.5-4 4.5 0")
   } else if pose.face == :weary or pose.is_blinking {
     line(pen, ink, 1.5, "M-7 0h4.5M2.5 0h4.5")
@@ -99,6 +99,7 @@ fn draw_face(pen: Pen, pose: Pose) {
     :calm => line(pen, ink, 1.3, "M-2.5 6q2.5 1.8 5 0")
     :keen => oval(pen, "#5a2030", 0.0, 6.8, 2.0, 2.5)
     :delighted => shape(pen, "#5a2030", "M-5 4H5a5 5.5 0 0 1-10 0z")
+    :contented => line(pen, ink, 1.4, "M-4.5 5q4.5 4.5 9 0")
     :puzzled => line(pen, ink, 1.3, "M-4 7.5q2-2.5 4-1t4-1M2-5.5l5-1.5M-7-4h4")
     :weary => line(pen, ink, 1.3, "M-3 7.5q3-1.5 6 0")
   }

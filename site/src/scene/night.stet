@@ -107,6 +107,7 @@ fn draw_occupant(pen: Pen, listener: Listener, time: F64, is_talking: Bool) {
 }
 
 fn mood_of(listener: Listener) -> Face {
+  if listener.departure() == :satisfied { return :contented }
   if listener.confusion > 0 { return :puzzled }
   if listener.paid > 0 { return :delighted }
   if listener.departure() == :incurious { :weary } else { :calm }

@@ -12,5 +12,6 @@ li { display: flex; align-items: center; gap: 0.55rem; margin: 0 }
 
 .mark, .scarf { display: grid; flex: none; place-items: center; width: 1.45em; height: 1.45em }
 .mark { border-radius: 50%; background: var(--paper); color: #c2372e; font-weight: 800 }
+.mark.idle { color: #8a7a96; padding-bottom: 0.45em; line-height: 1 }
 .mark :global(svg) { width: 0.9em; height: 0.9em; color: var(--ink) }
 .scarf { background: #ff8fa8; clip-path: polygon(0 10%, 100% 10%, 100% 100%, 62% 100%, 62% 48%, 0 48%) }

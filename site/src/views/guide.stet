@@ -17,10 +17,14 @@ pub view Guide() {
     <dt>"Resolve"</dt>
     <dd>"it to thrill those who heard the question. The others are baffled, and give less."</dd>
     <dt>"Pass the hat"</dt>
-    <dd>"once you have a ring of {ring_size}. It takes a beat, and each person pays only once."</dd>
+    <dd>
+      "once you have a ring of {ring_size}. It takes a beat, and each person pays only once. "
+      "People who leave before it comes pay nothing."
+    </dd>
   </dl>
   <ul>
-    <li><Sign thread={:ghost}/>"An answer they're waiting for. With none, they drift off."</li>
+    <li><Sign thread={:ghost}/>"An answer they're waiting for."</li>
+    <li><span class="mark idle">"…"</span>"Waiting for nothing, so they'll drift off."</li>
     <li><span class="mark">"?"</span>"Confused. Too much, and they go."</li>
     <li>
       <span class="mark"><Icon name={icons.hourglass}/></span>"Has to leave within two beats."

@@ -6,6 +6,7 @@ import ./narration { listed }
 
 pub table how_they_left(departure: Departure) -> Str {
   :confused    => "left confused"
+  :satisfied   => "had their answer and left"
   :incurious   => "lost interest"
   :out_of_time => "ran out of time"
 }

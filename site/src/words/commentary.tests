@@ -6,6 +6,7 @@ import ./saltmarrow
 // A banker stops after the first beat, and each of these sends them home at its last.
 table moves_that_bring(departure: Departure) -> List<Move> {
   :confused    => [:deepen(:gold), :resolve(:gold)]
+  :satisfied   => [:open(:love), :recap(:love), :recap(:love), :resolve(:love)]
   :incurious   => [:open(:love), :recap(:love), :resolve(:love), :deepen(:gold)]
   :out_of_time => [:recap(:gold), :deepen(:gold), :deepen(:gold), :open(:love), :deepen(:love)]
 }
@@ -13,6 +14,7 @@ table moves_that_bring(departure: Departure) -> List<Move> {
 test "the caption, the listener's card and their story all give the true reason for leaving" {
   (departure, reason, parting) = each(
     (Departure.confused, "left confused", "By then my head hurt"),
+    (Departure.satisfied, "had their answer and left", "That was all I'd wanted to know"),
     (Departure.incurious, "lost interest", "Then I found that I didn't much mind"),
     (Departure.out_of_time, "ran out of time", "I'd have stayed"),
   )

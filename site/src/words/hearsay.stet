@@ -116,6 +116,7 @@ fn no_story(listener: Listener) -> Text {
 fn parting(listener: Listener) -> Text {
   match listener.departure() {
     some(:confused) => "By then my head hurt, so I came away."
+    some(:satisfied) => "That was all I'd wanted to know, so I came home happy."
     some(:incurious) => "Then I found that I didn't much mind what came next."
     some(:out_of_time) => "I'd have stayed, but {voice_of(listener.person.trade).errand}."
     none => "And that was the end."
