@@ -8,6 +8,9 @@ with test_tabs
 const hobbs = (-0.125, 420.0)
 const old_kit = (-0.33, 462.0)
 
+// After the six beats, she's in the second row, behind Hobbs's bubble.
+const sister_agnes = (-0.175, 328.0)
+
 const crime = "c3a2ff"
 const ghost = "7fdcf0"
 const brass = "ffd166"
@@ -62,6 +65,15 @@ test "pointing at a choice shows who would go" {
   // The hat would take Hobbs's last spare beat. Only "restless, goes" is wide enough to reach here.
   expect color_by(tab, hobbs, 42.0, 29.5) == weary and color_by(tab, old_kit, 42.0, 29.5) != weary
   expect color_by(tab, old_kit, 0.0, 29.5) == weary
+}
+
+test "on a phone, Hobbs's bubble doesn't cover Sister Agnes's forecast" {
+  tab = open_corner()
+  tab.resize(390, 800, pixel_ratio: 2.0)
+  tell(tab, six_beats)
+  tab.hover("Pass the hat")
+  wait(5s)
+  for right in [-20.0, 0.0, 20.0] { expect color_by(tab, sister_agnes, right, 29.5) == weary }
 }
 
 test "an offer shows at a listener's feet until they've paid" {
