@@ -1,7 +1,12 @@
 // These read pixels back from the canvas. Hobbs is the first to arrive, so he stands on the chalk
 // mark to the teller's left, and Old Kit is the fifth, at the ring's left end.
 import test_tabs { BrowserTab, css, wait }
-import ../helpers { bow_early, open_corner, six_beats, tell }
+import ../helpers { bow_early, label_of, open_corner, six_beats, tell }
+import ../rules/evening { Evening }
+import ../rules/helpers as rule_helpers { random_telling }
+import ../rules/listener { Reaction }
+import ../rules/report
+import ../scene/places
 
 with test_tabs
 
@@ -74,6 +79,41 @@ test "on a phone, Hobbs's bubble doesn't cover Sister Agnes's forecast" {
   tab.hover("Pass the hat")
   wait(5s)
   for right in [-20.0, 0.0, 20.0] { expect color_by(tab, sister_agnes, right, 29.5) == weary }
+}
+
+table color_of(reaction: Reaction) -> Str {
+  :hooked or :intrigued or :caught_up or :thrilled => pleased
+  :swamped or :lost or :baffled                    => puzzled
+  :bored or :restless                              => weary
+}
+
+test "through an evening, on any screen, nothing is drawn across anyone's forecast" {
+  set_time_limit(4m)
+  (seed, width) = each((1, 390), (2, 900), (3, 1280))
+  tab = open_corner(address: "/?crowd={seed}")
+  tab.resize(width, 800, pixel_ratio: 2.0)
+  tab.set_reduced_motion(true)
+  var evening = Evening(seed)
+  var standing = places.arrange(evening.corner.crowd, Map())
+  for move in random_telling(seed)[..10] {
+    tab.hover(css("h1"))
+    tab.hover(label_of(move))
+    wait(500ms)
+    forecast = report.forecast(evening.corner, move) else panic("that move is allowed")
+    for id, reaction in forecast.reactions {
+      spot = standing.get(id)?.spot() else panic("everyone present has a place")
+
+      // These points are just above the two ends of the word.
+      for side in [-1.0, 1.0] {
+        right = side * 2.4 * F64(reaction.label.size)
+        expect color_by(tab, (spot.across, spot.y), right, 29.5) == color_of(reaction)
+      }
+    }
+
+    tell(tab, [label_of(move)])
+    _ = evening.play(move)
+    standing = places.arrange(evening.corner.crowd, standing)
+  }
 }
 
 test "an offer shows at a listener's feet until they've paid" {
