@@ -1,8 +1,8 @@
 // Draws the listeners where the stage has them.
 import browser
-import ../rules/listener { Departure, Listener, Reaction }
+import ../rules/listener { Departure, Listener }
 import ./bubble
-import ./figure { Face, Pose }
+import ./figure { Face, Pose, color_for, face_for }
 import ./paint { Pen, at, brass, glow, hoop, oval, paper, scatter, tag }
 import ./places { Spot }
 import ./shot { Shot }
@@ -15,7 +15,7 @@ pub fn draw(pen: Pen, shot: Shot) {
   }
 }
 
-// These are drawn last, so that nobody stands in front of them.
+// These are drawn after all the figures, so that nobody stands in front of them.
 pub fn draw_labels(pen: Pen, shot: Shot) {
   for actor in shot.stage.actors {
     listener = shot.corner.crowd[actor.id]
@@ -46,26 +46,15 @@ fn draw_overhead(pen: Pen, shot: Shot, id: Int) {
   }
 }
 
-// This is what the move under the pointer would do to them, or else what they'd give.
+// This is what they'd give.
 fn draw_underfoot(pen: Pen, shot: Shot, id: Int) {
   listener = shot.corner.crowd[id]
   if not listener.is_present() or shot.corner.is_over { return }
-  if shot.forecast is some(forecast) and forecast.reactions.get(id) is some(reaction) {
-    words = if forecast.leavers.has(id) { "{reaction.label}, goes" } else { "{reaction.label}" }
-    at(pen, 0.0, -22.0, 0.92, () => tag(pen, words, color_for(face_for(reaction)), 0.0, 0.0))
-  }
-
   if listener.paid > 0 {
     at(pen, 0.0, -1.0, 0.85, () => tag(pen, "paid", "#b3a6c4", 0.0, 0.0))
   } else if listener.offer() > 0 {
     tag(pen, "{listener.offer()}p", brass, 0.0, -1.0)
   }
-}
-
-table color_for(face: Face) -> Str {
-  :keen or :delighted or :contented => "#b8f0c0"
-  :puzzled                          => "#ffab98"
-  :calm or :weary                   => "#d9cfe6"
 }
 
 table parting_word(departure: Departure) -> Str {
@@ -132,13 +121,6 @@ fn draw_listener(pen: Pen, shot: Shot, actor: Actor) {
 fn draw_spotlight(pen: Pen) {
   glow(pen, 0.6, 0.0, -45.0, 75.0)
   oval(pen, paper, 0.0, -1.0, 31.0, 10.0)
-}
-
-table face_for(reaction: Reaction) -> Face {
-  :thrilled                           => :delighted
-  :hooked or :intrigued or :caught_up => :keen
-  :lost or :baffled or :swamped       => :puzzled
-  :bored or :restless                 => :weary
 }
 
 fn resting_face(listener: Listener) -> Face {

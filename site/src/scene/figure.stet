@@ -1,6 +1,7 @@
 // One of the townsfolk. The hat and the coat show their trade, and the scarf their favorite kind
 // of mystery.
 import browser
+import ../rules/listener { Reaction }
 import ../rules/person { Person, Trade }
 import ./emblem
 import ./paint { Pen, at, block, disc, hoop, ink, line, oval, shape }
@@ -24,6 +25,20 @@ table coat_of(trade: Trade) -> Str {
   :sweep     => "#403b3c"
   :poet      => "#2f6b5c"
   :child     => "#d0643c"
+}
+
+pub table face_for(reaction: Reaction) -> Face {
+  :thrilled                           => :delighted
+  :hooked or :intrigued or :caught_up => :keen
+  :lost or :baffled or :swamped       => :puzzled
+  :bored or :restless                 => :weary
+}
+
+// This is for a label that goes with the face.
+pub table color_for(face: Face) -> Str {
+  :keen or :delighted or :contented => "#b8f0c0"
+  :puzzled                          => "#ffab98"
+  :calm or :weary                   => "#d9cfe6"
 }
 
 // From the feet to just above the hat.

@@ -2,6 +2,7 @@
 import browser
 import ./crowd
 import ./emblem
+import ./forecast
 import ./hat
 import ./night
 import ./paint { Pen, at, block, faded, hoop }
@@ -37,6 +38,9 @@ fn draw_corner(pen: Pen, shot: Shot) {
   at(pen, shot.width / 2.0, 474.0, 1.0, () => teller.draw(pen, flourish(shot), shot.clock()))
   hat.draw(pen, shot)
   crowd.draw_labels(pen, shot)
+
+  // This comes last, so that nothing covers it.
+  forecast.draw(pen, shot)
 }
 
 // Each beat ripples out over the cobbles, in its mystery's color.

@@ -23,6 +23,11 @@ fn mirrored(half: [(F64, F64)]) -> List<Spot> {
 
 pub fn Place.spot(self) -> Spot { rows[@row][@index] }
 
+// Returns -1 if the nearer way off the street is to the left, and 1 if it's to the right.
+pub fn Spot.side(self) -> F64 {
+  if @across < 0.0 { -1.0 } else { 1.0 }
+}
+
 // Things further up the picture are further away.
 pub fn Spot.scale(self) -> F64 { 0.86 + (@y - 230.0) * 0.001 }
 

@@ -52,9 +52,7 @@ pub fn Stage.cue(edit self, corner: Corner) {
   }
 }
 
-fn exit_near(spot: Spot) -> Spot {
-  Spot { across: if spot.across < 0.0 { -wings } else { wings }, y: spot.y }
-}
+fn exit_near(spot: Spot) -> Spot { Spot { across: spot.side() * wings, y: spot.y } }
 
 pub fn Stage.advance(edit self, seconds: F64) {
   @clock += seconds

@@ -22,6 +22,7 @@ const brass = "ffd166"
 const pleased = "b8f0c0"
 const puzzled = "ffab98"
 const weary = "d9cfe6"
+const warning = "b3261e"
 
 // Returns the color at a point that's `right` units from a fraction of the width from the middle.
 fn color_at(tab: BrowserTab, across: F64, right: F64, y: F64) -> Text {
@@ -33,9 +34,17 @@ fn color_at(tab: BrowserTab, across: F64, right: F64, y: F64) -> Text {
 
 // Returns the color at a point that's measured from someone's feet, in the figure's own units.
 fn color_by(tab: BrowserTab, feet: (F64, F64), right: F64, up: F64) -> Text {
-  size = 0.86 + (feet.1 - 230.0) / 1000.0
+  size = size_at(feet)
   color_at(tab, feet.0, right * size, feet.1 - up * size)
 }
+
+// Returns the color at a point that's measured from the foot of someone's forecast. Those are the
+// same size in every row.
+fn color_on_label(tab: BrowserTab, feet: (F64, F64), right: F64, up: F64) -> Text {
+  color_at(tab, feet.0, right, feet.1 - 11.0 * size_at(feet) - up)
+}
+
+fn size_at(feet: (F64, F64)) -> F64 { 0.86 + (feet.1 - 230.0) / 1000.0 }
 
 test "a scarf shows a favorite, and a bubble shows only the questions that were heard" {
   tab = open_corner()
@@ -61,15 +70,44 @@ test "pointing at a choice shows whom it would thrill and baffle, until the poin
   expect color_by(tab, hobbs, 0.0, 29.5) != pleased
 }
 
-test "pointing at a choice shows who would go" {
+// These are where the thirteen stand after the six beats. The hat would take Hobbs's last spare
+// beat, and the last of the second row's curiosity.
+const going: List<(F64, F64)> = [
+  hobbs,
+  (-0.28, 342.0),
+  sister_agnes,
+  (-0.055, 322.0),
+  (0.055, 322.0),
+  (0.175, 328.0),
+  (0.28, 342.0),
+]
+
+const staying: List<(F64, F64)> = [
+  old_kit,
+  (-0.23, 436.0),
+  (0.125, 420.0),
+  (0.23, 436.0),
+  (0.33, 462.0),
+  (-0.115, 238.0),
+]
+
+test "pointing at a choice shows every label whole, with an arrow over those who would go" {
+  set_time_limit(120s)
   tab = open_corner()
+  tab.resize(each(1280, 390), 800, pixel_ratio: 2.0)
   tell(tab, six_beats)
   tab.hover("Pass the hat")
   wait(5s)
+  for feet in going + staying {
+    // These are above and below the word, at its ends and its middle.
+    for right in [-25.0, 0.0, 25.0] {
+      for up in [3.5, 19.5] { expect color_on_label(tab, feet, right, up) == weary }
+    }
 
-  // The hat would take Hobbs's last spare beat. Only "restless, goes" is wide enough to reach here.
-  expect color_by(tab, hobbs, 42.0, 29.5) == weary and color_by(tab, old_kit, 42.0, 29.5) != weary
-  expect color_by(tab, old_kit, 0.0, 29.5) == weary
+    // This is in the arrow's head, which points to the nearer side.
+    head = color_on_label(tab, feet, if feet.0 < 0.0 { -23.0 } else { 23.0 }, 34.5)
+    expect (head == warning) == going.has(feet)
+  }
 }
 
 test "on a phone, Hobbs's bubble doesn't cover Sister Agnes's forecast" {
@@ -78,7 +116,9 @@ test "on a phone, Hobbs's bubble doesn't cover Sister Agnes's forecast" {
   tell(tab, six_beats)
   tab.hover("Pass the hat")
   wait(5s)
-  for right in [-20.0, 0.0, 20.0] { expect color_by(tab, sister_agnes, right, 29.5) == weary }
+  for right in [-20.0, 0.0, 20.0] {
+    expect color_on_label(tab, sister_agnes, right, 19.5) == weary
+  }
 }
 
 table color_of(reaction: Reaction) -> Str {
@@ -106,7 +146,7 @@ test "through an evening, on any screen, nothing is drawn across anyone's foreca
       // These points are just above the two ends of the word.
       for side in [-1.0, 1.0] {
         right = side * 2.4 * F64(reaction.label.size)
-        expect color_by(tab, (spot.across, spot.y), right, 29.5) == color_of(reaction)
+        expect color_on_label(tab, (spot.across, spot.y), right, 19.5) == color_of(reaction)
       }
     }
 

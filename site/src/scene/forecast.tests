@@ -1,0 +1,57 @@
+import ../rules/corner { Corner }
+import ../rules/helpers { add_someone }
+import ../rules/report { Report }
+import ./stage { Stage }
+import ./street
+
+// Everyone has heard one beat, so they fill the places from the front.
+fn corner_of(people: Int) -> Corner {
+  var corner = Corner()
+  for _ in 0..people { add_someone(edit corner) }
+  _ = corner.play(:open(:love))
+  corner
+}
+
+fn shot_of(corner: Corner, stage: Stage, width: F64, leavers: [Int]) -> Shot {
+  ids = List.filled_by(corner.crowd.size, id => id)
+  forecast = Report { reactions: Map.of(ids, id => (id, Reaction.bored)), leavers }
+  Shot { corner, stage, latest: Report {}, forecast, selected: none, width, is_still: true }
+}
+
+test "with every place taken, all thirty labels are apart, in the picture and by their owners" (
+  goes: [Bool; 30],
+) {
+  width = each(560.0, 681.0, 1076.0, 2400.0)
+  corner = corner_of(30)
+  stage = Stage(corner)
+  placed =
+    labels(shot_of(corner, stage, width, List.filled_by(30, id => id).filter(id => goes[id])))
+  expect placed.size == 30
+  for i, actor in stage.actors.reversed() {
+    label = placed[i]
+    expect label.x == width * (0.5 + actor.spot.across)
+    expect (label.exit is not none) == goes[actor.id]
+    expect label.width / 2.0 <= label.x <= width - label.width / 2.0
+    expect 0.0 <= label.top() and label.bottom <= street.height
+
+    // Only the last six places are so close together that a label may have to move.
+    if actor.id < 24 { expect actor.spot.y - label.bottom < 13.0 }
+    for other in placed[..i] {
+      is_beside = (label.x - other.x).abs() >= label.width
+      expect is_beside or label.bottom <= other.top() or other.bottom <= label.top()
+    }
+  }
+}
+
+test "someone who's walking past doesn't move the label of anyone who's standing" {
+  var corner = corner_of(20)
+  var stage = Stage(corner)
+  before = labels(shot_of(corner, stage, 681.0, []))
+  for _ in 0..3 { add_someone(edit corner) }
+  stage.cue(corner)
+  for _ in 0..40 {
+    stage.advance(0.1)
+    during = labels(shot_of(corner, stage, 681.0, []))
+    expect during.size == 23 and before.all(label => during.has(label))
+  }
+}
