@@ -1,5 +1,8 @@
-import test_tabs
-import ./helpers { figures, open_corner, tell }
+import test_tabs { css, wait }
+import ./helpers { figures, label_of, open_corner, tell }
+import ./rules/evening { Evening }
+import ./rules/helpers as rule_helpers { all_moves, random_telling }
+import ./rules/tale { Move }
 
 with test_tabs
 
@@ -12,4 +15,49 @@ test "after Resolve, a second Enter does nothing, and Tab goes on to the next ca
   expect figures(tab)[0] == "14"
   tab.press("tab")
   expect tab.is_focused("Open the marching crabs")
+}
+
+// Returns the label of the first button that can be pressed after this move's, once it's been made.
+fn button_after(evening: Evening, made: Move) -> Text {
+  in_order = all_moves.filter(move => move != :pass_hat) + [Move.pass_hat]
+
+  // Open and Deepen are one button.
+  pressed = if made is :open(thread) { Move.deepen(thread) } else { made }
+  at = in_order.find(pressed) else panic("every move is listed")
+  next = in_order[at + 1..].first_where(move => evening.corner.beat_for(move) is not none)
+  next.map(label_of) else "Take a bow"
+}
+
+test "through whole evenings, Enter twice is one move, and Tab goes on to the next button" {
+  set_time_limit(4m)
+  seed = each(1, 2, 3)
+  tab = open_corner(address: "/?crowd={seed}")
+  var evening = Evening(seed)
+  for move in random_telling(seed) {
+    tab.press_in(label_of(move), "enter")
+    tab.press("enter")
+    wait(600ms)
+    _ = evening.play(move)
+    expect figures(tab)[0] == "{evening.corner.beats_left()}"
+    tab.press("tab")
+    expect tab.is_focused(button_after(evening, move))
+  }
+}
+
+test "Tab goes on from the same place when an evening ends, and when another begins" {
+  set_time_limit(120s)
+  tab = open_corner()
+  is_early = each(true, false)
+  if not is_early { tell(tab, random_telling(7).map(label_of)) }
+  tab.press_in("Take a bow", "enter")
+  if is_early { tab.press_in("End it", "enter") }
+  wait(600ms)
+  tab.press("tab")
+  expect tab.is_focused("Tell The Night the Sea Went Out")
+
+  tab.press_in("Try this crowd again", "enter")
+  tab.press("enter")
+  expect figures(tab)[0] == "16"
+  tab.press("tab")
+  expect tab.is_focused("Open the widow's supper")
 }
