@@ -57,6 +57,8 @@ h1 { margin: 0; font-size: 1.55rem; font-style: italic; font-weight: 600; color:
 .theater.tappable { cursor: pointer }
 .theater canvas { position: absolute; inset: 0; width: 100%; height: 100% }
 
+.choices { grid-area: deck; display: grid; min-height: 13.1rem; outline: none }
+
 .figures { display: flex; gap: 1.5rem; margin: 0 0 0 auto }
 .figures div { display: flex; align-items: baseline; gap: 0.45rem; white-space: nowrap }
 .figures dt { margin: 0; font-size: 0.8rem; color: var(--faint) }

@@ -35,7 +35,8 @@ view Page() {
       <Theater/>
       <Caption/>
     </section>
-    if game.corner.is_over { <Ending/> } else { <Deck/> }
+    // This takes the focus when one of these replaces the other, so Tab goes on from here.
+    <div class="choices" tabindex="-1">if game.corner.is_over { <Ending/> } else { <Deck/> }</div>
     <Sidebar/>
     <dialog.ConfirmDialog/>
   </main>

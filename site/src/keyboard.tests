@@ -1,5 +1,5 @@
-import test_tabs { css, wait }
-import ./helpers { figures, label_of, open_corner, tell }
+import test_tabs { wait }
+import ./helpers { bell_twice_recapped, figures, label_of, open_corner, tell }
 import ./rules/evening { Evening }
 import ./rules/helpers as rule_helpers { all_moves, random_telling }
 import ./rules/tale { Move }
@@ -42,6 +42,16 @@ test "through whole evenings, Enter twice is one move, and Tab goes on to the ne
     tab.press("tab")
     expect tab.is_focused(button_after(evening, move))
   }
+}
+
+test "a hat that breaks up the ring, and so can't be passed again, still leads on to the bow" {
+  tab = open_corner()
+  tell(tab, bell_twice_recapped + ["Resolve the stolen bell"])
+  tab.press_in("Pass the hat", "enter")
+  wait(600ms)
+  expect tab.is_disabled("Pass the hat")
+  tab.press("tab")
+  expect tab.is_focused("Take a bow")
 }
 
 test "Tab goes on from the same place when an evening ends, and when another begins" {

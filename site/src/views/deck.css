@@ -1,9 +1,7 @@
 .deck {
-  grid-area: deck;
   display: grid;
   grid-template-columns: repeat(5, minmax(0, 1fr)) 10.5rem;
   gap: 0.5rem;
-  min-height: 13.1rem;
 }
 
 article {

@@ -25,7 +25,14 @@ view MysteryCard(thread: Thread) {
   live is_resolved = is_answered(@tale.beats, thread)
   live fans = game.corner.fans_of(thread).with_noun("fan", "fans")
 
-  <article class="mystery thread-{thread.name}" class.open={@is_open} class.resolved={@is_resolved}>
+  // When Resolve removes the buttons, the card takes the focus, so Tab goes on from here.
+  <article
+    class="mystery thread-{thread.name}"
+    class.open={@is_open}
+    class.resolved={@is_resolved}
+    aria-label={@name}
+    tabindex="-1"
+  >
     <header>
       <Sign thread={thread}/>
       <div>

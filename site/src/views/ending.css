@@ -1,10 +1,8 @@
 .ending {
-  grid-area: deck;
   display: flex;
   flex-wrap: wrap;
   align-items: center;
   gap: 0.8rem 1.5rem;
-  min-height: 13.1rem;
   padding: 0.7rem 1.2rem;
   border-radius: 12px;
   background: var(--panel);
