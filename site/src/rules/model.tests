@@ -77,6 +77,12 @@ fn Mind.meet_hat(edit self) {
   @paid = pence.clamp(0, @person.trade.purse)
 }
 
+fn would_give(mind: Mind) -> Int {
+  var asked = mind
+  asked.meet_hat()
+  asked.paid - mind.paid
+}
+
 fn is_ring(minds: [Mind]) -> Bool {
   minds.count(mind => mind.is_here() and not mind.heard.is_empty()) >= 6
 }
@@ -93,6 +99,7 @@ fn compare(seed: Int) -> Int {
     forecast = report.forecast(evening.corner, move) else panic("that move is allowed")
     beat = evening.play(move) else panic("that move is allowed")
 
+    were_here = minds.count(mind => mind.is_here())
     var words = List<Text>()
     for edit mind in minds {
       if beat == :hat { mind.meet_hat() }
@@ -104,6 +111,8 @@ fn compare(seed: Int) -> Int {
       expect count == words.count(word => word == reaction.label)
     }
 
+    expect forecast.leavers.size == were_here - minds.count(mind => mind.is_here())
+    expect forecast.on_offer == if is_ring(minds) { some(minds.sum(would_give)) } else { none }
     for id, mind in minds {
       listener = evening.corner.crowd[id]
       expect listener.heard == mind.heard and listener.is_present() == mind.is_here()
