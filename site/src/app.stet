@@ -36,7 +36,9 @@ view Page() {
       <Caption/>
     </section>
     // This takes the focus when one of these replaces the other, so Tab goes on from here.
-    <div class="choices" tabindex="-1">if game.corner.is_over { <Ending/> } else { <Deck/> }</div>
+    <div class="choices" tabindex="-1">
+      if game.corner.is_over { <Ending/> } else { <Deck/> }
+    </div>
     <Sidebar/>
     <dialog.ConfirmDialog/>
   </main>
