@@ -38,9 +38,10 @@ pub var pane = Pane.guide
 pub var selected: Int? = none
 
 pub live script = @tonight.book.script()
-pub live corner = @tonight.evening.corner
+pub live evening = @tonight.evening
+pub live corner = @evening.corner
 pub live latest = @tonight.latest
-pub live forecast = if @considered is some(move) { report.forecast(@corner, move) } else { none }
+pub live forecast = if @considered is some(move) { report.forecast(@evening, move) } else { none }
 
 task keep_place {
   restart on @tonight.bookmark()

@@ -30,7 +30,7 @@ pub fn Performance.play(edit self, move: Move) -> Bool {
   claim terminates
 
   // What a button promises is what pressing it does, whoever stops after the beat.
-  spec promise = report.forecast(old @evening.corner, move)
+  spec promise = report.forecast(old @evening, move)
   claim result == (promise is not none)
   claim if promise is some(promised) { comes_true(promised, old @evening.corner, @evening.corner) }
 

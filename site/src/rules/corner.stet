@@ -1,10 +1,12 @@
-// The street corner: the tale so far, everyone who has stopped to hear it, and the hat.
-import ./listener { Listener }
-import ./person { Person }
-import ./tale { Beat, Move, Tale, Thread, is_answered }
+// The street corner: the tale so far, everyone who has stopped to hear it tonight, and the hat.
+import ./listener { Listener, has_same_past }
+import ./tale { Beat, Move, Tale, Thread }
 
-// Night falls after this many beats.
-pub const most_beats = 16
+// A tale is told over this many nights at most, and the light goes after this many beats of each.
+pub table Format | nights: Size | beats: Size {
+  single         | 1            | 16
+  serial         | 3            | 10
+}
 
 // It takes this many listeners to make a ring.
 pub const ring_size = 6
@@ -13,14 +15,18 @@ pub const ring_size = 6
 pub data Gift { giver: Size, pence: Size }
 
 pub type Corner {
+  pub readonly format: Format = :single,
   pub readonly tale: Tale = Tale(),
+  pub readonly told_earlier: Size = 0,  // This many of its beats were told on earlier nights.
   pub readonly crowd: List<Listener> = [],
   pub readonly gifts: List<Gift> = [],
   pub readonly hat: Int = 0,
   pub readonly is_over: Bool = false,
 }
-  claim @tale.beats.size <= most_beats
-  claim every listener in @crowd { knows_only_their_part(listener, @tale.beats) }
+  claim 0 <= @tale.beats.size - @told_earlier <= @format.beats
+  claim every listener in @crowd {
+    knows_only_their_part(listener, @tale.beats[@told_earlier..])
+  }
   // Each person has one place in the crowd, and each place pays at most once.
   claim @crowd.all_distinct(listener => listener.person.name)
   claim every later in 0..@gifts.size {
@@ -33,6 +39,9 @@ pub type Corner {
   claim @hat == @gifts.sum(gift => gift.pence)
   claim @hat == @crowd.sum(listener => listener.paid)
   // No method, including one that's added later, can rewrite what has already happened.
+  claim every pub method {
+    @format == old @format and @told_earlier == old @told_earlier
+  }
   claim every pub method {
     @tale.beats.size >= old @tale.beats.size
       and @tale.beats[..old @tale.beats.size] == old @tale.beats
@@ -51,44 +60,45 @@ pub type Corner {
   }
   // Nobody is let in on a beat that was told before they stopped.
   claim every pub method {
-    every id in old @crowd.size..@crowd.size { @crowd[id].missed >= old @tale.beats.size }
+    every id in old @crowd.size..@crowd.size { @crowd[id].missed >= old @told_tonight() }
   }
 
-// A listener has heard each beat from when they came until they left, and no other.
+// Tonight a listener has heard each beat from when they came until they left, and no other.
 spec fn knows_only_their_part(listener: Listener, beats: [Beat]) -> Bool {
-  end = listener.missed + listener.heard.size
+  end = listener.missed + listener.stayed()
   end <= beats.size
-    and listener.heard == beats[listener.missed..end]
+    and listener.heard[listener.remembered..] == beats[listener.missed..end]
     and (end == beats.size or not listener.is_present())
 }
 
 // They're the same person, who stopped at the same time. A payment is final, and so is leaving.
 spec fn carries_on(before: Listener, after: Listener) -> Bool {
-  after.person == before.person
-    and after.missed == before.missed
+  has_same_past(after, before)
     and after.heard.size >= before.heard.size
     and (before.paid == 0 or after.paid == before.paid)
     and (before.is_present() or after == before)
 }
 
-pub fn Corner.new() -> Corner {
-  claim result.tale.beats.is_empty() and result.crowd.is_empty() and not result.is_over
+// `tale` is as the last night left it.
+pub fn Corner.new(format: Format = :single, take tale: Tale = Tale()) -> Corner {
+  claim result.format == format and result.tale == tale and result.told_earlier == tale.beats.size
+  claim result.crowd.is_empty() and result.hat == 0 and not result.is_over
 
-  Corner {}
+  Corner { format, told_earlier: tale.beats.size, tale }
 }
 
-pub fn Corner.beats_left(self) -> Int { most_beats - @tale.beats.size }
+pub fn Corner.told_tonight(self) -> Size { @tale.beats.size - @told_earlier }
 
-pub fn Corner.has_more_to_tell(self) -> Bool {
-  @beats_left() > 0 and Thread.all.any(thread => not is_answered(@tale.beats, thread))
-}
+pub fn Corner.beats_left(self) -> Int { @format.beats - @told_tonight() }
+
+pub fn Corner.has_more_to_tell(self) -> Bool { @beats_left() > 0 and not @tale.is_all_told() }
 
 // Someone who has only just stopped isn't part of the ring until they've stayed through a beat.
 pub fn Corner.ring(self) -> Int {
   claim result
-    == @crowd.count(listener => listener.is_present() and listener.missed < @tale.beats.size)
+    == @crowd.count(listener => listener.is_present() and listener.missed < @told_tonight())
 
-  @crowd.count(listener => listener.is_present() and not listener.heard.is_empty())
+  @crowd.count(listener => listener.is_present() and listener.stayed() > 0)
 }
 
 pub fn Corner.has_ring(self) -> Bool { @ring() >= ring_size }
@@ -106,7 +116,8 @@ pub fn Corner.on_offer(self) -> Int { @crowd.sum(listener => listener.offer()) }
 // Returns the beat that this move would add, or none if it can't be made now.
 pub fn Corner.beat_for(self, move: Move) -> Beat? {
   // The limits are spelled out, so that a slip in a constant can't carry the claim with it.
-  spec is_allowed = not @is_over and @tale.beats.size < 16 and (move != :pass_hat or @ring() >= 6)
+  spec is_light = @tale.beats.size - @told_earlier < if @format == :serial { 10 } else { 16 }
+  spec is_allowed = not @is_over and is_light and (move != :pass_hat or @ring() >= 6)
   claim result == if is_allowed { @tale.beat_for(move) } else { none }
 
   if @is_over or @beats_left() == 0 { return none }
@@ -114,32 +125,22 @@ pub fn Corner.beat_for(self, move: Move) -> Beat? {
   @tale.beat_for(move)
 }
 
-pub fn Corner.welcome(edit self, person: Person) {
-  proved require every listener in @crowd { listener.person.name != person.name }
-  claim self == Corner { ..old self, crowd: @crowd }
-  claim @crowd.size == old @crowd.size + 1 and @crowd[..old @crowd.size] == old @crowd
-  claim has_just_stopped(@crowd[old @crowd.size], person, @tale)
-  claim has_same_figures(self, old self)
+// A newcomer has missed all of tonight's beats so far, and has heard none and paid nothing.
+pub fn Corner.welcome(edit self, take newcomer: Listener) {
+  proved require every listener in @crowd { listener.person.name != newcomer.person.name }
+  proved require newcomer.missed == @told_tonight() and newcomer.is_fresh()
+  claim self == Corner { ..old self, crowd: old @crowd + [newcomer] }
+  claim @ring() == old @ring() and gone_from(@crowd) == gone_from(old @crowd)
 
-  @crowd.push(Listener(person, @tale.beats.size))
+  @crowd.push(newcomer)
 }
 
-// A newcomer has missed all of the tale so far, and has heard nothing and paid nothing.
-pub spec fn has_just_stopped(listener: Listener, person: Person, tale: Tale) -> Bool {
-  listener.person == person
-    and listener.missed == tale.beats.size
-    and listener.heard.is_empty()
-    and listener.paid == 0
-    and listener.is_present()
+pub spec fn differs_only_in_crowd(a: Corner, b: Corner) -> Bool {
+  a == Corner { ..b, crowd: a.crowd }
 }
 
 pub spec fn gone_from(crowd: [Listener]) -> Int {
   crowd.count(listener => not listener.is_present())
-}
-
-// Newcomers change none of these.
-pub spec fn has_same_figures(a: Corner, b: Corner) -> Bool {
-  a.ring() == b.ring() and a.on_offer() == b.on_offer() and gone_from(a.crowd) == gone_from(b.crowd)
 }
 
 // Makes the move, if it can be made, and returns the beat that the street heard.
@@ -161,12 +162,6 @@ pub fn Corner.play(edit self, move: Move) -> Beat? {
   _ = @tale.tell(move)
   for edit listener in @crowd { listener.hear(beat) }
   beat
-}
-
-pub spec fn after_move(corner: Corner, move: Move) -> Corner {
-  var after = corner
-  _ = after.play(move)
-  after
 }
 
 pub spec fn after_beat(listener: Listener, beat: Beat) -> Listener {

@@ -64,3 +64,19 @@ test "there are sixteen beats" {
   play_all(edit corner, [Move.open(:love)] + List.filled(15, Move.recap(:love)))
   expect corner.beats_left() == 0 and corner.play(:resolve(:love)) is none
 }
+
+test "a serial's later night has ten beats and an empty hat, and regulars rejoin the ring" {
+  var first = corner_with(6)
+  play_all(edit first, [:open(:love), :open(:gold), :resolve(:love)])
+  first.bow()
+  var second = Corner(format: :serial, tale: first.tale)
+  for listener in first.crowd { second.welcome(listener.as_regular()) }
+  expect (first.hat, second.hat, second.ring(), second.beats_left()) == (6, 0, 0, 10)
+  expect second.play(:open(:gold)) is none
+
+  // They've all paid, and still make a ring.
+  play_all(edit second, [:deepen(:gold), :pass_hat])
+  expect second.ring() == 6 and second.hat == 0
+  play_all(edit second, List.filled(8, Move.recap(:gold)))
+  expect second.beats_left() == 0 and second.play(:resolve(:gold)) is none
+}

@@ -1,7 +1,8 @@
 // An evening: a corner, and the townsfolk who'll come by it. The seed decides who comes when, and
 // the teller's moves don't, so the same crowd can be tried again.
 import random
-import ./corner { Corner, after_beat, after_move, has_just_stopped, has_same_figures }
+import ./corner { Corner, after_beat, differs_only_in_crowd, gone_from }
+import ./listener { Listener, has_same_past }
 import ./person { Person, Trade }
 import ./tale { Beat, Move, Thread }
 
@@ -31,38 +32,61 @@ table names_of(trade: Trade) -> [Str; 3] {
 const roll: List<(Text, Trade)> =
   Trade.all.flat_map(trade => names_of(trade).map(name => (Text(name), trade)))
 
-// `town` is in the order in which people will stop, and `group_sizes` says how many stop after each
-// beat.
-pub type Evening { pub readonly corner: Corner, town: List<Person>, group_sizes: List<Size> }
-  claim @town.all_distinct(person => person.name)
-  claim came_in_order(@corner, @town)
-  claim @town.size == early_comers + @group_sizes.sum()
-  // How many have come depends on how many beats have been told, and not on which.
-  claim @corner.crowd.size
-    == early_comers + @group_sizes[..min(@corner.tale.beats.size, @group_sizes.size)].sum()
-  claim every pub method { @town == old @town and @group_sizes == old @group_sizes }
+// `callers` has everyone who's due tonight, as they'll be when they stop, and in that order.
+pub type Evening { pub readonly corner: Corner, pub readonly callers: List<Listener> }
+  claim is_timetable(@callers) and came_in_order(@corner, @callers)
+  // Who has come depends on how many beats have been told, and not on which.
+  claim every id, caller in @callers {
+    (id < @corner.crowd.size) == (caller.missed <= @corner.told_tonight())
+  }
+  claim every pub method { @callers == old @callers }
 
-spec fn came_in_order(corner: Corner, town: [Person]) -> Bool {
-  corner.crowd.size <= town.size
-    and every id, listener in corner.crowd { listener.person == town[id] }
+spec fn is_timetable(callers: [Listener]) -> Bool {
+  callers.all_distinct(caller => caller.person.name)
+    and (every caller in callers { caller.is_fresh() })
+    and every later in 0..callers.size {
+      every earlier in 0..later { callers[earlier].missed <= callers[later].missed }
+    }
 }
 
+spec fn came_in_order(corner: Corner, callers: [Listener]) -> Bool {
+  corner.crowd.size <= callers.size
+    and every id, listener in corner.crowd { has_same_past(listener, callers[id]) }
+}
+
+// A single evening, to which the whole town comes as strangers.
 pub fn Evening.new(seed: Int) -> Evening {
   claim never panics
   claim terminates
   claim result.corner.tale.beats.is_empty() and not result.corner.is_over
+  claim result.corner.format == :single and result.callers.size == 30
+  claim every caller in result.callers { caller.heard.is_empty() and caller.paid_earlier == 0 }
 
   var rng = random.new(seed)
   town = townsfolk(edit rng)
-  var corner = Corner()
-  welcome_next(edit corner, town, early_comers)
-
   var group_sizes = footfall
   rng.shuffle(edit group_sizes)
-  Evening { corner, town, group_sizes }
+
+  var due_after = List<Size>.filled(early_comers, 0)
+  for at, size in group_sizes { due_after.grow_by(size, at + 1) }
+  Evening.at(Corner(), List.filled_by(town_size, at => Listener(town[at], due_after[at])))
 }
 
-fn townsfolk(edit rng: random.Rng) -> List<Person> {
+// Those who are due at the same moment stop in the order that they're given.
+pub fn Evening.at(take empty: Corner, due: [Listener]) -> Evening {
+  proved require empty.crowd.is_empty() and due.all_distinct(caller => caller.person.name)
+  proved require empty.told_tonight() == 0 and every caller in due { caller.is_fresh() }
+  claim differs_only_in_crowd(result.corner, empty)
+  claim is_permutation(result.callers, due)
+
+  callers = due.sorted_by(caller => caller.missed)
+  var corner = empty
+  welcome_next(edit corner, callers)
+  Evening { corner, callers }
+}
+
+// Returns everyone in town, in the order in which this seed brings them.
+pub fn townsfolk(edit rng: random.Rng) -> List<Person> {
   claim result.size == town_size and result.all_distinct(person => person.name)
 
   // Each kind of mystery has the same number of admirers.
@@ -79,20 +103,29 @@ fn townsfolk(edit rng: random.Rng) -> List<Person> {
   town
 }
 
-fn welcome_next(edit corner: Corner, town: [Person], count: Size) {
-  proved require town.all_distinct(person => person.name) and came_in_order(corner, town)
-  proved require corner.crowd.size + count <= town.size
-  claim came_in_order(corner, town)
-  claim corner.tale == old corner.tale and corner.is_over == old corner.is_over
-  claim corner.hat == old corner.hat and corner.gifts == old corner.gifts
-  claim has_same_figures(corner, old corner)
-  claim corner.crowd.size == old corner.crowd.size + count
-  claim every id, before in old corner.crowd { corner.crowd[id] == before }
-  claim every id in old corner.crowd.size..corner.crowd.size {
-    has_just_stopped(corner.crowd[id], town[id], corner.tale)
+// Lets in those who are due now.
+fn welcome_next(edit corner: Corner, callers: [Listener]) {
+  proved require is_timetable(callers) and came_in_order(corner, callers)
+  proved require every id, caller in callers {
+    (id < corner.crowd.size) == (caller.missed < corner.told_tonight())
   }
 
-  for _ in 0..count { corner.welcome(town[corner.crowd.size]) }
+  claim came_in_order(corner, callers)
+  claim every id, caller in callers {
+    (id < corner.crowd.size) == (caller.missed <= corner.told_tonight())
+  }
+
+  claim differs_only_in_crowd(corner, old corner)
+  claim corner.ring() == (old corner).ring()
+  claim gone_from(corner.crowd) == gone_from(old corner.crowd)
+  claim corner.crowd.size >= old corner.crowd.size
+  claim every id, before in old corner.crowd { corner.crowd[id] == before }
+  claim every id in old corner.crowd.size..corner.crowd.size { corner.crowd[id] == callers[id] }
+
+  for caller in callers[corner.crowd.size..] {
+    if caller.missed > corner.told_tonight() { break }
+    corner.welcome(caller)
+  }
 }
 
 pub fn Evening.play(edit self, move: Move) -> Beat? {
@@ -102,7 +135,6 @@ pub fn Evening.play(edit self, move: Move) -> Beat? {
   claim if result is none { self == old self }
   claim @corner.gifts.starts_with(old @corner.gifts)
   claim @corner.hat == old @corner.hat + if result == :hat { (old @corner).on_offer() } else { 0 }
-  claim has_same_figures(@corner, after_move(old @corner, move))
 
   // One beat is told, to those who were already there. Only then do the next people stop.
   claim if result is some(beat) {
@@ -112,15 +144,18 @@ pub fn Evening.play(edit self, move: Move) -> Beat? {
   }
 
   claim every id in old @corner.crowd.size..@corner.crowd.size {
-    has_just_stopped(@corner.crowd[id], @town[id], @corner.tale)
+    @corner.crowd[id] == @callers[id] and @corner.crowd[id].missed == @corner.told_tonight()
   }
 
   beat = try @corner.play(move)
-  if @group_sizes.get(@corner.tale.beats.size - 1) is some(size) {
-    welcome_next(edit @corner, @town, size)
-  }
-
+  welcome_next(edit @corner, @callers)
   beat
+}
+
+pub spec fn after_move(evening: Evening, move: Move) -> Evening {
+  var after = evening
+  _ = after.play(move)
+  after
 }
 
 pub fn Evening.bow(edit self) {

@@ -16,7 +16,8 @@ pub fn someone(trade: Trade = :sailor) -> Person {
 
 // No two people at a corner may share a name.
 pub fn add_someone(edit corner: Corner, trade: Trade = :sailor) {
-  corner.welcome(Person { ..someone(trade), name: "Ada {corner.crowd.size}" })
+  person = Person { ..someone(trade), name: "Ada {corner.crowd.size}" }
+  corner.welcome(Listener(person, corner.told_tonight()))
 }
 
 pub fn having_heard(beats: [Beat], trade: Trade = :sailor) -> Listener {

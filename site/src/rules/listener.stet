@@ -28,21 +28,26 @@ pub type Departure = confused | satisfied | incurious | out_of_time
 
 pub type Listener {
   pub readonly person: Person,
-  pub readonly missed: Size,  // This many beats were told before they came.
+  pub readonly missed: Size,  // This many of tonight's beats were told before they came.
   pub readonly heard: List<Beat> = [],
+  pub readonly remembered: Size = 0,  // They heard this many of those on earlier nights.
   pub readonly curiosity: Curiosity = first_curiosity,
   pub readonly confusion: Size = 0,
-  pub readonly paid: Size = 0,
+  pub readonly paid: Size = 0,  // This went into tonight's hat.
+  pub readonly paid_earlier: Size = 0,
 }
   // Nobody stays longer than they can spare, or gives more than they have.
-  claim @heard.size <= @person.spare_time
-  claim @paid <= @person.trade.purse
+  claim 0 <= @heard.size - @remembered <= @person.spare_time
+  claim @paid + @paid_earlier <= @person.trade.purse
   // Whoever has paid has heard some question and its answer.
-  claim if @paid > 0 {
+  claim if @paid + @paid_earlier > 0 {
     any thread: Thread { is_asked(@heard, thread) and is_answered(@heard, thread) }
   }
   // Nobody pays twice, or gets their money back.
+  claim @paid == 0 or @paid_earlier == 0
   claim every pub method { old @paid == 0 or @paid == old @paid }
+  // Nothing that happens tonight changes what they brought with them.
+  claim every pub method { has_same_past(self, old self) }
   // Curiosity and confusion move only when a beat is heard, so nothing else can send them home.
   claim every pub method {
     if @heard == old @heard {
@@ -50,13 +55,61 @@ pub type Listener {
     }
   }
 
+// They're the same person, who stopped at the same time with the same memories and the same purse.
+pub spec fn has_same_past(a: Listener, b: Listener) -> Bool {
+  a.person == b.person
+    and a.missed == b.missed
+    and a.remembered == b.remembered
+    and a.heard[..a.remembered] == b.heard[..b.remembered]
+    and a.paid_earlier == b.paid_earlier
+}
+
+// They've heard nothing and paid nothing tonight, and their mind is at rest.
+pub spec fn Listener.is_fresh(self) -> Bool {
+  @heard.size == @remembered and @paid == 0 and @curiosity == 5 and @confusion == 0
+}
+
 pub fn Listener.new(person: Person, missed: Size) -> Listener {
   claim result.person == person and result.missed == missed
-  claim result.heard.is_empty() and result.paid == 0 and result.is_present()
-  claim result.curiosity == 5 and result.confusion == 0
+  claim result.heard.is_empty() and result.paid_earlier == 0
+  claim result.is_fresh() and result.is_present()
 
   Listener { person, missed }
 }
+
+// Says whether they'd come another night, if tonight's bow were now.
+pub fn Listener.would_come_back(self) -> Bool {
+  claim result == (@loose_ends() > 0 and (@is_present() or @departure() == :out_of_time))
+
+  // Nobody who was driven off comes back for more.
+  claim if result { @curiosity > 0 and @confusion < @person.trade.patience }
+
+  not @waiting_for().is_empty() and @departure() is none | some(:out_of_time)
+}
+
+// Returns them as they'll be when they stop on a later night, at the same point as before.
+pub fn Listener.as_regular(self) -> Listener {
+  proved require @would_come_back()
+  claim result.person == @person and result.missed == @missed
+  claim result.heard == @heard and result.paid_earlier == @paid + @paid_earlier
+  claim result.is_fresh() and result.is_present() and result.is_regular()
+
+  Listener {
+    person: @person,
+    missed: @missed,
+    heard: @heard,
+    remembered: @heard.size,
+    paid_earlier: @given(),
+  }
+}
+
+pub fn Listener.is_regular(self) -> Bool { @remembered > 0 }
+
+// Counts the beats that they've heard tonight.
+pub fn Listener.stayed(self) -> Size { @heard.size - @remembered }
+
+// What they've paid, on whichever night.
+pub fn Listener.given(self) -> Size { @paid + @paid_earlier }
 
 pub fn Listener.cares_about(self, thread: Thread) -> Bool {
   claim result == (@heard.has(:opening(thread)) or @heard.has(:recap(thread)))
@@ -86,7 +139,7 @@ spec fn Listener.had_all_they_wanted(self) -> Bool {
     and @loose_ends() == 0
 }
 
-pub fn Listener.time_left(self) -> Int { @person.spare_time - @heard.size }
+pub fn Listener.time_left(self) -> Int { @person.spare_time - @stayed() }
 
 // Returns why they've gone, or none if they're still here.
 pub fn Listener.departure(self) -> Departure? {
@@ -94,7 +147,7 @@ pub fn Listener.departure(self) -> Departure? {
   claim if result == :confused { @confusion >= @person.trade.patience }
   claim if result == :incurious { @curiosity == 0 and not @had_all_they_wanted() }
   claim if result == :satisfied { @curiosity == 0 and @had_all_they_wanted() }
-  claim if result == :out_of_time { @heard.size == @person.spare_time }
+  claim if result == :out_of_time { @heard.size - @remembered == @person.spare_time }
 
   // Where several are true, confusion comes first and time comes last.
   claim if @confusion >= @person.trade.patience { result == :confused }
@@ -111,8 +164,8 @@ pub fn Listener.departure(self) -> Departure? {
 }
 
 pub fn Listener.is_present(self) -> Bool {
-  claim result
-    == (@curiosity > 0 and @confusion < @person.trade.patience and @heard.size < @person.spare_time)
+  spec has_time = @heard.size - @remembered < @person.spare_time
+  claim result == (@curiosity > 0 and @confusion < @person.trade.patience and has_time)
 
   @departure() is none
 }
@@ -145,7 +198,7 @@ pub fn Listener.reaction_to(self, beat: Beat) -> Reaction {
   }
 }
 
-// Someone who has gone hears nothing, and so never comes back.
+// Someone who has gone hears nothing, and so doesn't come back tonight.
 pub fn Listener.hear(edit self, beat: Beat) {
   claim if (old self).is_present() { @heard == old @heard + [beat] } else { self == old self }
   claim @person == old @person and @missed == old @missed and @paid == old @paid
@@ -197,7 +250,7 @@ fn Listener.worth_of(self, thread: Thread) -> Int {
 // What they'd put in the hat if it came round now.
 pub fn Listener.offer(self) -> Size {
   claim result <= @person.trade.purse
-  claim if @paid > 0 or not @is_present() { result == 0 }
+  claim if @paid > 0 or @paid_earlier > 0 or not @is_present() { result == 0 }
 
   // Nobody pays unless they've had the answer to a question that they heard.
   claim if result > 0 {
@@ -205,12 +258,12 @@ pub fn Listener.offer(self) -> Size {
   }
 
   // No other answer adds to the offer, and nor does a clue that they missed.
-  claim if @paid == 0 and @is_present() {
+  claim if @paid == 0 and @paid_earlier == 0 and @is_present() {
     earned = Thread.all.sum(thread => price_in_guide(self, thread))
     result == max(0, min(earned - @confusion, @person.trade.purse))
   }
 
-  if @paid > 0 or not @is_present() { return 0 }
+  if @given() > 0 or not @is_present() { return 0 }
   (Thread.all.sum(thread => @worth_of(thread)) - @confusion).clamp(0, @person.trade.purse)
 }
 

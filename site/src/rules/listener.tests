@@ -91,3 +91,41 @@ test "someone who has paid gives no more, but someone who gave nothing may" {
   listener.hear(answer(:gold, 0))
   expect listener.pay() == 0 and listener.paid == 1
 }
+
+test "someone would come back if they're waiting, and either ran out of time or are still here" {
+  gripping: List<Beat> = [:opening(:love), clue(:love, 0), clue(:love, 1), :opening(:gold)]
+  expect having_heard(gripping).would_come_back()
+  expect having_heard(gripping + [clue(:gold, 0)], trade: :banker).would_come_back()
+
+  // These are waiting for nothing, too confused, and no longer curious.
+  expect not having_heard([:opening(:love), answer(:love, 0)]).would_come_back()
+  muddle: List<Beat> = [:opening(:gold), clue(:love, 0), answer(:love, 1)]
+  expect not having_heard(muddle, trade: :banker).would_come_back()
+  tedium = [Beat.opening(:love)] + List.filled(4, Beat.hat)
+  expect not having_heard(tedium).would_come_back()
+
+  // A banker's time runs out on that same beat, but they're said to have lost interest.
+  expect not having_heard(tedium, trade: :banker).would_come_back()
+}
+
+test "a regular remembers what they heard, and starts afresh in all else" {
+  heard: List<Beat> = [
+    :opening(:love), :opening(:crime), clue(:love, 0), clue(:beast, 0), answer(:love, 1),
+  ]
+
+  last_night = having_heard(heard, trade: :banker)
+  expect last_night.departure() == :out_of_time and last_night.confusion == 1
+  var regular = last_night.as_regular()
+  expect (regular.curiosity, regular.confusion, regular.time_left()) == (5, 0, 5)
+  expect regular.reaction_to(:recap(:crime)) == :bored and regular.offer() == 3
+  regular.hear(answer(:crime, 0))
+  expect regular.stayed() == 1 and regular.offer() == 4
+}
+
+test "a regular who paid on an earlier night offers nothing, however many nights later" {
+  var listener = having_heard([:opening(:love), :opening(:gold), answer(:love, 0)])
+  expect listener.pay() == 1
+  var regular = listener.as_regular().as_regular()
+  regular.hear(answer(:gold, 0))
+  expect regular.pay() == 0 and regular.paid == 0 and regular.given() == 1
+}

@@ -96,7 +96,7 @@ fn compare(seed: Int) -> Int {
     }
 
     expect (evening.corner.beat_for(:pass_hat) is not none) == is_ring(minds)
-    forecast = report.forecast(evening.corner, move) else panic("that move is allowed")
+    forecast = report.forecast(evening, move) else panic("that move is allowed")
     beat = evening.play(move) else panic("that move is allowed")
 
     were_here = minds.count(mind => mind.is_here())

@@ -1,5 +1,6 @@
 // What a move did to the crowd, or would do.
-import ./corner { Corner, Gift, after_beat, after_move, gone_from }
+import ./corner { Corner, Gift, after_beat, gone_from }
+import ./evening { Evening, after_move }
 import ./listener { Listener, Reaction }
 import ./tale { Beat, Move }
 
@@ -82,11 +83,13 @@ pub spec fn comes_true(promised: Report, before: Corner, after: Corner) -> Bool 
     and promised.on_offer == if after.ring() >= 6 { some(after.on_offer()) } else { none }
 }
 
-// The move is really made, on a copy, so a forecast can't disagree with the rules. Returns none if
-// it can't be made.
-pub fn forecast(corner: Corner, move: Move) -> Report? {
+// The move is really made, on a copy, so a forecast can't disagree with the rules. That's a copy of
+// the whole evening, since a regular who stops next may bring an offer. Returns none if the move
+// can't be made.
+pub fn forecast(evening: Evening, move: Move) -> Report? {
   claim never panics
   claim terminates
+  spec corner = evening.corner
   claim result?.beat == corner.beat_for(move)
   claim if result is some(report) and report.beat is some(beat) {
     every id, listener in corner.crowd {
@@ -95,14 +98,14 @@ pub fn forecast(corner: Corner, move: Move) -> Report? {
   }
 
   claim if result is some(report) { names_only(report, corner.crowd.size) }
-  claim if result is some(report) { comes_true(report, corner, after_move(corner, move)) }
+  claim if result is some(report) { comes_true(report, corner, after_move(evening, move).corner) }
   spec gain = if move == :pass_hat { corner.on_offer() } else { 0 }
   claim if result is some(report) { report.gifts.sum(gift => gift.pence) == gain }
   claim if result is some(report) { report.takings() == gain }
 
-  var after = copy corner
+  var after = copy evening
   _ = try after.play(move)
-  between(corner, after)
+  between(evening.corner, after.corner)
 }
 
 // Counts how many had each reaction, leaving out those that nobody had.

@@ -116,6 +116,12 @@ pub fn Tale.is_open(self, thread: Thread) -> Bool {
   @beats.has(:opening(thread)) and not is_answered(@beats, thread)
 }
 
+pub fn Tale.is_all_told(self) -> Bool {
+  claim result == every thread: Thread { is_answered(@beats, thread) }
+
+  Thread.all.all(thread => is_answered(@beats, thread))
+}
+
 // Returns the beat that this move would add, or none if the tale has no room for it.
 pub fn Tale.beat_for(self, move: Move) -> Beat? {
   // A move is refused only when it would break one of the tale's rules.

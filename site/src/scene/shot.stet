@@ -1,4 +1,4 @@
-import ../rules/corner { Corner, most_beats }
+import ../rules/corner { Corner }
 import ../rules/listener { Reaction }
 import ../rules/report { Report }
 import ./places { Spot }
@@ -21,7 +21,7 @@ pub fn Shot.clock(self) -> F64 {
   if @is_still { 0.0 } else { @stage.clock }
 }
 
-pub fn Shot.dusk(self) -> F64 { F64(@corner.tale.beats.size) / F64(most_beats) }
+pub fn Shot.dusk(self) -> F64 { F64(@corner.told_tonight()) / F64(@corner.format.beats) }
 
 // Returns how the latest beat struck this listener, for as long as that shows.
 pub fn Shot.fresh_reaction(self, id: Int) -> Reaction? {

@@ -66,7 +66,7 @@ view MysteryCard(thread: Thread) {
 }
 
 view Choice(verb: Str, subject: Str, move: Move) {
-  live hint = report.forecast(game.corner, move).map(commentary.reactions)
+  live hint = report.forecast(game.evening, move).map(commentary.reactions)
 
   <MoveButton verb={verb} move={move} hint={@hint} aria-label="{verb} {subject}"/>
 }
@@ -74,7 +74,7 @@ view Choice(verb: Str, subject: Str, move: Move) {
 // Besides its hint, this says what its move would cost. Pointing at it or giving it the focus shows
 // on the street what the move would do, until that ends or a move is made.
 view MoveButton(verb: Str, move: Move, hint: Text?, ...button) {
-  live forecast = report.forecast(game.corner, move)
+  live forecast = report.forecast(game.evening, move)
   live leaving = if @forecast is some(forecast) { commentary.leaving(forecast) } else { none }
   live afterward = if move is :resolve(_) {
     @forecast.map(commentary.offer_afterward)

@@ -1,10 +1,10 @@
 import icons { Icon }
-import ../rules/corner { most_beats, ring_size }
+import ../rules/corner { Format, ring_size }
 import ./sign { Sign }
 
 pub view Guide() {
   <p class="lead">
-    "You have {most_beats} beats to earn your supper. "
+    "You have {Format.single.beats} beats to earn your supper. "
     "People keep arriving, and each knows only what they've heard."
   </p>
   <dl>

@@ -139,7 +139,7 @@ test "through an evening, on any screen, nothing is drawn across anyone's foreca
     tab.hover(css("h1"))
     tab.hover(label_of(move))
     wait(500ms)
-    forecast = report.forecast(evening.corner, move) else panic("that move is allowed")
+    forecast = report.forecast(evening, move) else panic("that move is allowed")
     for id, reaction in forecast.reactions {
       spot = standing.get(id)?.spot() else panic("everyone present has a place")
 
