@@ -105,6 +105,10 @@ pub fn Corner.has_ring(self) -> Bool { @ring() >= ring_size }
 
 pub fn Corner.has_gone_home(self, id: Int) -> Bool { @is_over or not @crowd[id].is_present() }
 
+pub fn Corner.listener_named(self, name: Str) -> read Listener? {
+  @crowd.first_where(listener => listener.person.name == name)
+}
+
 // Counts those present who like this kind of mystery best.
 pub fn Corner.fans_of(self, thread: Thread) -> Int {
   @crowd.count(listener => listener.is_present() and listener.person.fancy == thread)

@@ -3,6 +3,7 @@ import ./corner { Corner }
 import ./evening { Evening }
 import ./listener { Listener }
 import ./person { Person, Trade }
+import ./run { Run }
 import ./tale { Answer, Beat, Clue, Depth, Move, Thread }
 
 pub fn clue(thread: Thread, index: Int) -> Beat { :clue(Clue { thread, index }) }
@@ -49,4 +50,37 @@ pub fn random_telling(seed: Int) -> List<Move> {
     _ = evening.play(move)
     moves.push(move)
   }
+}
+
+// These are the three nights of the ticket's serial, which is told to crowd 7.
+pub const three_nights: List<List<Move>> = [
+  [
+    :open(:crime), :deepen(:crime), :open(:ghost), :deepen(:crime), :recap(:crime),
+    :resolve(:crime), :recap(:ghost), :pass_hat, :deepen(:ghost), :open(:love),
+  ],
+  [
+    :deepen(:ghost), :recap(:ghost), :open(:gold), :resolve(:ghost), :recap(:love), :deepen(:love),
+    :recap(:gold), :deepen(:love), :resolve(:love),
+  ],
+  [:open(:beast), :deepen(:gold), :deepen(:gold), :recap(:gold), :resolve(:gold)],
+]
+
+// Tells these nights as a serial, and stops just short of the last one's bow.
+pub fn serial_after(nights: [List<Move>], seed: Int = 7) -> Run {
+  var run = Run(:serial, seed)
+  for at, moves in nights {
+    if at > 0 {
+      run.bow()
+      expect run.begin_next_night()
+    }
+
+    for move in moves { expect run.play(move) is not none }
+  }
+
+  run
+}
+
+pub fn after_bowing(take run: Run) -> Run {
+  run.bow()
+  run
 }
