@@ -52,6 +52,25 @@ pub fn random_telling(seed: Int) -> List<Move> {
   }
 }
 
+// Returns the moves of each night of a whole serial. About half of the nights end early.
+pub fn random_nights(seed: Int) -> List<List<Move>> {
+  var rng = random.new(seed), run = Run(:serial, seed), nights = List<List<Move>>()
+  loop {
+    var moves = List<Move>()
+    for _ in 0..rng.below(20) {
+      allowed = all_moves.filter(move => run.evening.corner.beat_for(move) is not none)
+      if allowed.is_empty() { break }
+      move = allowed[rng.below(allowed.size)]
+      _ = run.play(move)
+      moves.push(move)
+    }
+
+    nights.push(moves)
+    run.bow()
+    if not run.begin_next_night() { return nights }
+  }
+}
+
 // These are the three nights of the ticket's serial, which is told to crowd 7.
 pub const three_nights: List<List<Move>> = [
   [

@@ -2,10 +2,11 @@
 // it hears. It must share no code with the rules that it checks.
 import ../words/commentary
 import ./evening { Evening }
-import ./helpers { random_telling }
+import ./helpers { random_nights, random_telling }
 import ./person { Person }
 import ./report
-import ./tale { Beat, Thread }
+import ./run { Run }
+import ./tale { Beat, Move, Thread }
 
 data Mind {
   person: Person,
@@ -17,10 +18,12 @@ data Mind {
   confusion: Int = 0,
   paid: Int = 0,
   last_felt: Text = "",
+  stops_after: Int = 0,
+  beats_tonight: Int = 0,
 }
 
 fn Mind.is_here(self) -> Bool {
-  @curiosity > 0 and @confusion < @person.trade.patience and @heard.size < @person.spare_time
+  @curiosity > 0 and @confusion < @person.trade.patience and @beats_tonight < @person.spare_time
 }
 
 fn Mind.waiting(self) -> Int { @asked.count(thread => not @answered.has(thread)) }
@@ -49,6 +52,7 @@ fn Mind.hear(edit self, beat: Beat) -> Text {
   }
 
   @heard.push(beat)
+  @beats_tonight += 1
   match beat {
     :opening(about) | :recap(about) => @asked.add(about)
     :clue(clue) => @clues.push(clue.thread)
@@ -84,56 +88,129 @@ fn would_give(mind: Mind) -> Int {
 }
 
 fn is_ring(minds: [Mind]) -> Bool {
-  minds.count(mind => mind.is_here() and not mind.heard.is_empty()) >= 6
+  minds.count(mind => mind.is_here() and mind.beats_tonight > 0) >= 6
 }
 
-// Plays an evening on both, and returns its hat.
-fn compare(seed: Int) -> Int {
-  var evening = Evening(seed), minds = List<Mind>()
-  for move in random_telling(seed) {
-    for listener in evening.corner.crowd[minds.size..] {
-      minds.push(Mind { person: listener.person })
-    }
+// Makes a move on both. `due` has all of the night's people, of whom `minds` have stopped.
+fn compare_move(edit evening: Evening, edit minds: List<Mind>, due: [Mind], told: Int, move: Move) {
+  expect (evening.corner.beat_for(:pass_hat) is not none) == is_ring(minds)
+  forecast = report.forecast(evening, move) else panic("that move is allowed")
+  beat = evening.play(move) else panic("that move is allowed")
 
-    expect (evening.corner.beat_for(:pass_hat) is not none) == is_ring(minds)
-    forecast = report.forecast(evening, move) else panic("that move is allowed")
-    beat = evening.play(move) else panic("that move is allowed")
-
-    were_here = minds.count(mind => mind.is_here())
-    var words = List<Text>()
-    for edit mind in minds {
-      if beat == :hat { mind.meet_hat() }
-      if mind.is_here() { words.push(mind.hear(beat)) }
-    }
-
-    expect forecast.tally().sum(((_, count)) => count) == words.size
-    for (reaction, count) in forecast.tally() {
-      expect count == words.count(word => word == reaction.label)
-    }
-
-    expect forecast.leavers.size == were_here - minds.count(mind => mind.is_here())
-    expect forecast.on_offer == if is_ring(minds) { some(minds.sum(would_give)) } else { none }
-    for id, mind in minds {
-      listener = evening.corner.crowd[id]
-      expect listener.heard == mind.heard and listener.is_present() == mind.is_here()
-      expect (listener.curiosity, listener.confusion, listener.paid)
-        == (mind.curiosity, mind.confusion, mind.paid)
-      expect listener.departure().map(why => Text(commentary.how_they_left(why))) == mind.reason()
-    }
+  were_here = minds.count(mind => mind.is_here())
+  var words = List<Text>()
+  for edit mind in minds {
+    if beat == :hat { mind.meet_hat() }
+    if mind.is_here() { words.push(mind.hear(beat)) }
   }
 
+  expect forecast.tally().sum(((_, count)) => count) == words.size
+  for (reaction, count) in forecast.tally() {
+    expect count == words.count(word => word == reaction.label)
+  }
+
+  expect forecast.leavers.size == were_here - minds.count(mind => mind.is_here())
+  minds += due.filter(mind => mind.stops_after == told + 1)
+  expect forecast.on_offer == if is_ring(minds) { some(minds.sum(would_give)) } else { none }
+  expect_alike(evening, minds)
+}
+
+fn expect_alike(evening: Evening, minds: [Mind]) {
+  expect evening.corner.crowd.size == minds.size
+  for id, mind in minds {
+    listener = evening.corner.crowd[id]
+    expect listener.person == mind.person
+    expect listener.heard == mind.heard and listener.is_present() == mind.is_here()
+    expect (listener.curiosity, listener.confusion, listener.given())
+      == (mind.curiosity, mind.confusion, mind.paid)
+    expect listener.departure().map(why => Text(commentary.how_they_left(why))) == mind.reason()
+  }
+}
+
+// Tells a night on both, up to its bow. Returns those who stopped, and what they gave tonight.
+fn compare_night(take evening: Evening, due: [Mind], moves: [Move]) -> (List<Mind>, Int) {
+  var minds = due.filter(mind => mind.stops_after == 0)
+  expect_alike(evening, minds)
+  for told, move in moves { compare_move(edit evening, edit minds, due, told, move) }
   if is_ring(minds) {
     for edit mind in minds { mind.meet_hat() }
   }
 
   evening.bow()
-  for id, mind in minds { expect evening.corner.crowd[id].paid == mind.paid }
-  expect evening.corner.hat == minds.sum(mind => mind.paid)
-  evening.corner.hat
+  expect_alike(evening, minds)
+  paid_before = due.filter(mind => mind.stops_after <= moves.size).sum(mind => mind.paid)
+  hat = minds.sum(mind => mind.paid) - paid_before
+  expect evening.corner.hat == hat
+  (minds, hat)
+}
+
+// Plays an evening on both, and returns its hat.
+fn compare(seed: Int) -> Int {
+  evening = Evening(seed)
+  due = evening.callers.map(caller => Mind { person: caller.person, stops_after: caller.missed })
+  compare_night(evening, due, random_telling(seed)).1
 }
 
 test "whole evenings go as a plain model says" (seed: Int) { _ = compare(seed) }
 
 test "most of the evenings that are compared have money in the hat" {
   expect List.filled_by(40, seed => compare(seed)).count(hat => hat > 0) > 20
+}
+
+// Takes a serial night's strangers from the front of the line.
+fn strangers(edit line: List<Person>, is_first_night: Bool) -> List<Mind> {
+  groups: List<Int> = if is_first_night { [4, 2, 2, 2, 1, 1, 1, 1] } else { [2, 1, 1, 1, 1, 1, 1] }
+  var minds = List<Mind>()
+  for stops_after, count in groups {
+    for _ in 0..count { minds.push(Mind { person: line.remove(0), stops_after }) }
+  }
+
+  minds
+}
+
+// Plays a serial on both, and returns how many regulars paid, and how many missed a night.
+fn compare_serial(seed: Int) -> (Int, Int) {
+  var run = Run(:serial, seed), line = Evening(seed).callers.map(caller => caller.person)
+  var met = Map<Text, Mind>(), regulars = List<Mind>(), hats: List<Int> = [0, 0, 0]
+  var late_payers = 0, absences = 0
+  for night, moves in random_nights(seed) {
+    if night > 0 { expect run.begin_next_night() }
+    due = regulars + strangers(edit line, night == 0)
+    (minds, hat) = compare_night(run.evening, due, moves)
+    for move in moves { _ = run.play(move) }
+    said_at_the_bow = run.returning().map(listener => listener.person)
+    run.bow()
+    hats[night] = hat
+    late_payers += minds.count(mind => mind.paid > 0 and met.get(mind.person.name)?.paid == 0)
+    for mind in minds { met[mind.person.name] = mind }
+
+    answers = run.evening.corner.tale.beats.count(beat => beat is :answer(_))
+    is_last = night == 2 or answers == 5
+    not_yet_due = regulars.filter(mind => mind.stops_after > moves.size).map(mind => mind.person)
+    absences += not_yet_due.size
+    regulars = met.values()
+      .filter(mind => {
+        is_keen = mind.waiting() > 0 and (mind.is_here() or mind.reason() == "ran out of time")
+        not is_last and (is_keen or not_yet_due.has(mind.person))
+      })
+      .map(mind => Mind { ..mind, curiosity: 5, confusion: 0, beats_tonight: 0 })
+
+    expect run.is_finished() == is_last and run.hats() == hats
+    expect said_at_the_bow == regulars.map(mind => mind.person)
+    expect run.returning().map(listener => listener.person) == said_at_the_bow
+    expect run.folk().size == if is_last { met.size } else { minds.size + not_yet_due.size }
+    for listener in run.folk() {
+      expect met.get(listener.person.name)?.heard == listener.heard
+    }
+  }
+
+  expect run.is_finished() and run.leanest() == min(hats[0], min(hats[1], hats[2]))
+  (late_payers, absences)
+}
+
+test "whole serials go as the plain model says" (seed: Int) { _ = compare_serial(seed) }
+
+test "many of the serials that are compared have regulars who pay, and regulars who miss a night" {
+  seen = List.filled_by(40, seed => compare_serial(seed))
+  expect seen.count(serial => serial.0 > 0) >= 10 and seen.count(serial => serial.1 > 0) >= 10
 }
