@@ -27,7 +27,7 @@ pub live kept = @saved.value
 live saved_place = storage.slot<Bookmark?>("evening", none, area: :session, shows_notice: false)
 
 var tonight = first_performance()
-pub var staging = Stage(@tonight.evening.corner)
+pub var staging = Stage(@tonight.run.evening.corner)
 
 // This is the move whose button is under the pointer, or has the focus.
 var considered: Move? = none
@@ -38,7 +38,7 @@ pub var pane = Pane.guide
 pub var selected: Int? = none
 
 pub live script = @tonight.book.script()
-pub live evening = @tonight.evening
+pub live evening = @tonight.run.evening
 pub live corner = @evening.corner
 pub live latest = @tonight.latest
 pub live forecast = if @considered is some(move) { report.forecast(@evening, move) } else { none }
@@ -80,7 +80,7 @@ pub fn bow() {
   if not @tonight.bow() { return }
   show_change()
   select(verdict.oddest_listener(@corner))
-  (told, finished) = (@tonight.book, copy @corner)
+  (told, finished) = (@tonight.book, copy @tonight.run)
   @saved.change(it => it.add(told, finished))
 }
 

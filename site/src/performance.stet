@@ -1,27 +1,40 @@
 // One tale, told to one crowd. This is all that a reload has to bring back.
 import json { Json }
-import ./rules/evening { Evening }
+import ./rules/corner { Format }
 import ./rules/report { Report, comes_true }
+import ./rules/run { Run }
 import ./rules/tale { Move }
 import ./words/book { Book }
 
 pub type Performance {
   pub readonly book: Book,
   pub readonly seed: Int,
-  pub readonly evening: Evening,
+  pub readonly run: Run,
   pub readonly latest: Report = Report {},  // This is about the latest move, or the bow.
 }
 
-// Only the teller's choices are saved, and they're played again by the rules. So nothing that's
-// read back can put a penny in the hat that wasn't given.
+pub type Step = play(Move) | bow | next_night
+pub Step is Json
+
+// This is a single evening. Only the teller's choices are saved, and they're played again by the
+// rules. So nothing that's read back can put a penny in the hat that wasn't given.
 pub data Bookmark { book: Book, seed: Int, moves: List<Move> = [], has_bowed: Bool = false }
 pub Bookmark is Json
 
-pub fn Performance.new(book: Book, seed: Int) -> Performance {
+pub fn Performance.new(book: Book, seed: Int, format: Format = :single) -> Performance {
   claim never panics
   claim terminates
 
-  Performance { book, seed, evening: Evening(seed) }
+  Performance { book, seed, run: Run(format, seed) }
+}
+
+// Returns false if the rules refuse the step.
+pub fn Performance.go_on(edit self, step: Step) -> Bool {
+  match step {
+    :play(move) => @play(move)
+    :bow => @bow()
+    :next_night => @begin_next_night()
+  }
 }
 
 // Returns false if the move can't be made.
@@ -30,13 +43,15 @@ pub fn Performance.play(edit self, move: Move) -> Bool {
   claim terminates
 
   // What a button promises is what pressing it does, whoever stops after the beat.
-  spec promise = report.forecast(old @evening, move)
+  spec promise = report.forecast(old @run.evening, move)
   claim result == (promise is not none)
-  claim if promise is some(promised) { comes_true(promised, old @evening.corner, @evening.corner) }
+  claim if promise is some(promised) {
+    comes_true(promised, old @run.evening.corner, @run.evening.corner)
+  }
 
-  before = copy @evening.corner
-  if @evening.play(move) is none { return false }
-  @latest = report.between(before, @evening.corner)
+  before = copy @run.evening.corner
+  if @run.play(move) is none { return false }
+  @latest = report.between(before, @run.evening.corner)
   true
 }
 
@@ -45,10 +60,16 @@ pub fn Performance.bow(edit self) -> Bool {
   claim never panics
   claim terminates
 
-  if @evening.corner.is_over { return false }
-  before = copy @evening.corner
-  @evening.bow()
-  @latest = report.between(before, @evening.corner)
+  if @run.evening.corner.is_over { return false }
+  before = copy @run.evening.corner
+  @run.bow()
+  @latest = report.between(before, @run.evening.corner)
+  true
+}
+
+fn Performance.begin_next_night(edit self) -> Bool {
+  if not @run.begin_next_night() { return false }
+  @latest = Report {}
   true
 }
 
@@ -56,8 +77,8 @@ pub fn Performance.bookmark(self) -> Bookmark {
   Bookmark {
     book: @book,
     seed: @seed,
-    moves: @evening.corner.tale.beats.map(tale.move_behind),
-    has_bowed: @evening.corner.is_over,
+    moves: @run.evening.corner.tale.beats.map(tale.move_behind),
+    has_bowed: @run.evening.corner.is_over,
   }
 }
 

@@ -1,20 +1,30 @@
 // What's kept from one evening to the next.
 import json { Json }
-import ./rules/corner { Corner }
+import ./rules/run { Run }
 import ./rules/tale { Thread, most_clues }
 import ./words/book { Book }
 
 pub const answers_in_a_tale = Thread.all.size * (most_clues + 1)
 
 // `found` names each answer that has been told, as in "palace/gold/2".
-pub data Repertoire { best_hat: Int = 0, found: List<Text> = [] }
+pub data Repertoire { best_hat: Int = 0, best_leanest: Int = 0, found: List<Text> = [] }
 pub Repertoire is Json
 
-pub fn Repertoire.add(edit self, told: Book, corner: Corner) {
-  claim @best_hat == max(old @best_hat, corner.hat)
+// This is for each bow. A serial's leanest night is 0p for as long as any night is untold.
+pub fn Repertoire.add(edit self, told: Book, run: Run) {
+  spec is_serial = run.evening.corner.format == :serial
+  claim @best_hat
+    == if is_serial { old @best_hat } else { max(old @best_hat, run.evening.corner.hat) }
+  claim @best_leanest
+    == if is_serial { max(old @best_leanest, run.leanest()) } else { old @best_leanest }
   claim every name in old @found { @found.has(name) }
 
-  @best_hat = max(@best_hat, corner.hat)
+  corner = run.evening.corner
+  match corner.format {
+    :single => @best_hat = max(@best_hat, corner.hat)
+    :serial => @best_leanest = max(@best_leanest, run.leanest())
+  }
+
   for beat in corner.tale.beats {
     :answer(answer) = beat else continue
     name = "{told.name}/{answer.thread.name}/{answer.depth}"
