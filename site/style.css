@@ -66,6 +66,11 @@ h1 { margin: 0; font-size: 1.55rem; font-style: italic; font-weight: 600; color:
 .figures small { font-size: 0.95rem; font-weight: 400; color: var(--faint) }
 .figures .pressing dd { color: #ff9d7a }
 
+/* The billing has a row of its own where it won't fit beside the title. */
+@media (max-width: 70rem) {
+  .game > header { flex-wrap: wrap; row-gap: 0 }
+}
+
 @media (max-width: 52rem) {
   .game {
     grid-template: "header" "stage" "deck" "aside" / minmax(0, 1fr);
@@ -75,7 +80,7 @@ h1 { margin: 0; font-size: 1.55rem; font-style: italic; font-weight: 600; color:
   }
 
   .game.over { grid-template-areas: "header" "stage" "aside" "deck" }
-  .game > header { flex-wrap: wrap; gap: 0 0.5rem }
+  .game > header { column-gap: 0.5rem }
   h1 { flex: 1; font-size: 1.15rem }
   .figures { order: 1; justify-content: space-around; width: 100% }
   .figures dd { font-size: 1.15rem }

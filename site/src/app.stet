@@ -3,6 +3,7 @@ import widgets/dialog
 import ./game
 import ./rules/corner { ring_size }
 import ./sound
+import ./views/billing { Billing }
 import ./views/caption { Caption }
 import ./views/deck { Deck }
 import ./views/ending { Ending }
@@ -11,16 +12,17 @@ import ./views/theater { Theater }
 
 // On a phone, the buttons that end and begin an evening are a long way below the street.
 task return_to_street {
-  restart on game.corner.is_over
+  restart on game.corner.is_over, game.is_serial
 
   await next_draw()
   Window.scroll_into_view("top")
 }
 
 view Page() {
-  <main class="game" class.over={game.corner.is_over} tabindex="-1">
+  <main class="game" class.over={game.run.is_finished()} tabindex="-1">
     <header id="top">
       <h1>"For Those Just Joining Us"</h1>
+      <Billing/>
       <Figures/>
       <button
         class="ghost icon"

@@ -1,11 +1,13 @@
-// The evening that's being played. Only the rules change it, and the rest of the page reads it.
+// The evening or serial that's being played. Only the rules change it, and the rest of the page
+// reads it.
 import router
 import storage
-import ./performance { Bookmark, Performance }
+import ./performance { Bookmark, Performance, Step }
 import ./repertoire { Repertoire }
 import ./rules/report
 import ./rules/tale { Move }
 import ./scene/stage { Stage }
+import ./serial { Serial }
 import ./sound
 import ./tune
 import ./words/book { Book }
@@ -26,7 +28,12 @@ pub live kept = @saved.value
 // every beat.
 live saved_place = storage.slot<Bookmark?>("evening", none, area: :session, shows_notice: false)
 
-var tonight = first_performance()
+var single = first_performance()
+
+// While this tab is in a serial, its single evening waits as it was left.
+var told_serial: Serial? = none
+
+live tonight = @told_serial?.performance else @single
 pub var staging = Stage(@tonight.run.evening.corner)
 
 // This is the move whose button is under the pointer, or has the focus.
@@ -38,15 +45,18 @@ pub var pane = Pane.guide
 pub var selected: Int? = none
 
 pub live script = @tonight.book.script()
-pub live evening = @tonight.run.evening
+pub live seed = @tonight.seed
+pub live run = @tonight.run
+pub live evening = @run.evening
 pub live corner = @evening.corner
+pub live is_serial = @corner.format == :serial
 pub live latest = @tonight.latest
 pub live forecast = if @considered is some(move) { report.forecast(@evening, move) } else { none }
 
 task keep_place {
-  restart on @tonight.bookmark()
+  restart on @single.bookmark()
 
-  @saved_place.set(@tonight.bookmark())
+  @saved_place.set(@single.bookmark())
 }
 
 // The page takes up where this tab left off, unless its address asks for another crowd.
@@ -73,15 +83,33 @@ pub fn select(id: Int?) {
 }
 
 pub fn play(move: Move) {
-  if @tonight.play(move) { show_change() }
+  if go_on(:play(move)) { show_change() }
 }
 
 pub fn bow() {
-  if not @tonight.bow() { return }
+  if not go_on(:bow) { return }
   show_change()
   select(verdict.oddest_listener(@corner))
   (told, finished) = (@tonight.book, copy @tonight.run)
   @saved.change(it => it.add(told, finished))
+}
+
+pub fn begin_next_night() {
+  if go_on(:next_night) { set_stage() }
+}
+
+fn go_on(step: Step) -> Bool {
+  if edit @told_serial is some(told) { told.go_on(step) } else { @single.go_on(step) }
+}
+
+pub fn start_serial() {
+  @told_serial = Serial(@tonight.book, @seed)
+  set_stage()
+}
+
+pub fn leave_serial() {
+  @told_serial = none
+  set_stage()
 }
 
 pub fn start_another(chosen: Book) {
@@ -93,9 +121,14 @@ pub fn start_another(chosen: Book) {
 pub fn start_over() { start(Performance(@tonight.book, @tonight.seed)) }
 
 fn start(take fresh: Performance) {
-  @tonight = fresh
+  @single = fresh
+  leave_serial()
+}
+
+fn set_stage() {
   @staging = Stage(@corner)
   @selected = none
+  @considered = none
 }
 
 fn show_change() {

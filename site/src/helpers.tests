@@ -54,6 +54,29 @@ pub fn label_of(move: Move) -> Text {
 
 fn name_of(thread: Thread) -> Text { saltmarrow.words.mystery(thread).name }
 
+// Begins the ticket's serial, and tells these nights of it, stopping short of the last one's bow.
+pub fn open_serial(nights: [List<Move>] = []) -> BrowserTab {
+  tab = open_corner()
+  tell(tab, ["Tell it as a serial"])
+  for at, moves in nights {
+    if at > 0 {
+      bow(tab)
+      tell(tab, ["Begin night {at + 1}"])
+    }
+
+    tell(tab, moves.map(label_of))
+  }
+
+  tab
+}
+
+// This answers the question, if it's asked.
+pub fn bow(tab: BrowserTab) {
+  tab.click("Take a bow")
+  if tab.is_visible("End it") { tab.click("End it") }
+  wait(600ms)
+}
+
 pub fn bow_early(tab: BrowserTab) {
   tab.click("Take a bow")
   tab.click("End it")
@@ -63,6 +86,13 @@ pub fn bow_early(tab: BrowserTab) {
 pub fn figures(tab: BrowserTab) -> List<Text> { tab.texts(css(".figures dd")) }
 
 pub fn text_of(tab: BrowserTab, selector: Str) -> Text { tab.texts(css(selector)).join(" | ") }
+
+// Returns the small print on a button, which has to be what a screen reader is told too.
+pub fn hints_on(tab: BrowserTab, label: Str) -> Text {
+  shown = tab.texts(css("[aria-label=\"{label}\"] small")).join(", ")
+  expect tab.attribute(label, "aria-description") == shown
+  shown
+}
 
 // Taps the canvas. `across` is a fraction of its width from the middle, and `y` is out of 480.
 pub fn tap_picture(tab: BrowserTab, across: F64, y: F64) {

@@ -84,6 +84,8 @@ pub const three_nights: List<List<Move>> = [
   [:open(:beast), :deepen(:gold), :deepen(:gold), :recap(:gold), :resolve(:gold)],
 ]
 
+pub const one_beat_into_night_two: List<List<Move>> = [three_nights[0], three_nights[1][..1]]
+
 // Tells these nights as a serial, and stops just short of the last one's bow.
 pub fn serial_after(nights: [List<Move>], seed: Int = 7) -> Run {
   var run = Run(:serial, seed)

@@ -1,4 +1,4 @@
-import ./helpers { after_bowing, serial_after, three_nights }
+import ./helpers { after_bowing, one_beat_into_night_two, serial_after, three_nights }
 import ./tale { Thread }
 
 fn names(listeners: [Listener]) -> Text { listeners.map(one => one.person.name).join(", ") }
@@ -8,7 +8,6 @@ fn gifts(corner: Corner) -> Text {
 }
 
 const first_four = "Hobbs, Dorcas, Little Mo, Mr. Pomfret"
-const one_beat_into_night_two: List<List<Move>> = [three_nights[0], three_nights[1][..1]]
 
 test "after the first night, all but the one who lost interest will come back" {
   expect names(serial_after([]).evening.corner.crowd) == first_four

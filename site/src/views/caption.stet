@@ -4,15 +4,9 @@ import ../words/commentary
 import ../words/narration
 
 pub view Caption() {
-  live beats = game.corner.tale.beats
-
   <div class="caption" role="status">
-    <p class="spoken" key={(@beats.size, game.corner.is_over)}>
-      if game.corner.is_over {
-        {narration.farewell(game.script, @beats)}
-      } else {
-        {narration.line(game.script, @beats)}
-      }
+    <p class="spoken" key={(game.corner.tale.beats.size, game.corner.is_over)}>
+      {narration.latest(game.script, game.run)}
     </p>
     <p class="outcome">{commentary.outcome(game.corner, game.latest)}</p>
   </div>

@@ -126,7 +126,11 @@ view HatCard() {
     "needs a ring of {ring_size}"
   }
 
-  live bow_hint = if @has_ring { "end, and collect {@on_offer}p" } else { "end, with no last hat" }
+  live is_interval = game.run.has_night_to_come()
+  live end = if @is_interval { "end the night" } else { "end" }
+  live bow_hints: List<Text> = [
+    if @has_ring { "{@end}, and collect {@on_offer}p" } else { "{@end}, with no last hat" },
+  ] + if @is_interval { ["{game.run.returning().size} would come back"] } else { [] }
 
   <article class="hat">
     <MoveButton
@@ -140,11 +144,11 @@ view HatCard() {
       class="choice"
       class.ready={@is_told}
       aria-label="Take a bow"
-      aria-description={@bow_hint}
+      aria-description={@bow_hints.join(", ")}
       on.click={ask_to_bow()}
     >
       <b>"Take a bow"</b>
-      <small>{@bow_hint}</small>
+      for i, hint in @bow_hints key i { <small>{hint}</small> }
     </button>
   </article>
 }
@@ -155,7 +159,7 @@ action ask_to_bow() {
   if game.corner.has_more_to_tell() {
     detail = "You still have {game.corner.beats_left().with_noun("beat", "beats")}."
     if not await dialog.confirm(
-      "End the tale here?",
+      if game.run.has_night_to_come() { "End the night here?" } else { "End the tale here?" },
       detail: detail,
       accept: "End it",
       decline: "Go on",

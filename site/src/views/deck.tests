@@ -1,6 +1,7 @@
 import test_tabs { BoundingBox, BrowserTab, css, wait }
 import ../helpers {
-  bell_twice_recapped, bow_early, figures, label_of, open_corner, six_beats, tell, text_of,
+  bell_twice_recapped, bow_early, figures, hints_on, label_of, open_corner, six_beats, tell,
+  text_of,
 }
 import ../rules/helpers as rule_helpers { random_telling }
 
@@ -45,13 +46,6 @@ test "the hat brings what was on offer, and nothing the second time" {
   tell(tab, ["Pass the hat"])
   expect text_of(tab, ".outcome").starts_with("The hat came back no heavier.")
   expect figures(tab)[2] == "51p"
-}
-
-// Returns the small print on a button, which has to be what a screen reader is told too.
-fn hints_on(tab: BrowserTab, label: Str) -> Text {
-  shown = tab.texts(css("[aria-label=\"{label}\"] small")).join(", ")
-  expect tab.attribute(label, "aria-description") == shown
-  shown
 }
 
 test "a button says nothing of leaving when nobody would go" {

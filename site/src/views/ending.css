@@ -32,4 +32,10 @@ h3 { grid-column: 1 / -1; margin: 0; font-size: 0.78rem; font-weight: 600; color
 .book b { font: italic 700 1.05rem/1.1 var(--font-heading) }
 .book small { font-size: 0.72rem; font-weight: 400; color: var(--faint) }
 footer { display: flex; flex-wrap: wrap; grid-column: 1 / -1; align-items: center; gap: 0.45rem }
-.best { margin-left: auto }
+.records { display: flex; flex-wrap: wrap; justify-content: end; gap: 0 1rem; margin-left: auto }
+
+.hats { margin: 0; padding: 0; list-style: none; font-size: 0.9rem }
+.hats li { margin: 0 }
+.tomorrow, .tomorrow:hover { grid-column: 1 / -1; background: var(--brass); color: var(--ink) }
+.tomorrow b { font-size: 1.3rem }
+.tomorrow small { color: inherit; font-size: 0.82rem }

@@ -35,7 +35,7 @@ pub fn outcome(corner: Corner, report: Report) -> Text {
     return "{last_hat(corner, report)} Tap a lit window to read the story told there."
   }
 
-  beat = report.beat else return "A few people have stopped. Open a mystery to hold them."
+  beat = report.beat else return first_comers(corner)
   var sentences: List<Text> = [if beat == :hat { takings(report) } else { heard_by(report) }]
   for departure in Departure.all {
     leavers = report.leavers.filter(id => corner.crowd[id].departure() == departure)
@@ -51,6 +51,17 @@ pub fn outcome(corner: Corner, report: Report) -> Text {
   }
 
   sentences.join(" ")
+}
+
+fn first_comers(corner: Corner) -> Text {
+  if corner.told_earlier == 0 {
+    return "A few people have stopped. Open a mystery to hold them."
+  }
+
+  regulars = corner.crowd.count(listener => listener.is_regular())
+  strangers = (corner.crowd.size - regulars).with_noun("stranger", "strangers")
+  if regulars == 0 { return "{strangers} have stopped." }
+  "{regulars.with_noun("regular", "regulars")} and {strangers} have stopped."
 }
 
 fn heard_by(report: Report) -> Text {

@@ -1,6 +1,7 @@
 // How the evening is judged.
 import ../rules/corner { Corner }
 import ../rules/memory { remember }
+import ../rules/run { Run }
 
 // Moves made at random earn about 15p, and the best that a search found was 100p to 150p.
 pub table Supper | price: Int | label: Str {
@@ -16,18 +17,28 @@ pub fn supper_for(pence: Int) -> Supper {
   Supper.all.last_where(supper => supper.price <= pence) else :nothing
 }
 
+pub fn what_it_buys(pence: Int) -> Text { "{pence}p buys {supper_for(pence).label}." }
+
 pub fn next_goal(pence: Int) -> Text {
   next = Supper.all.first_where(supper => supper.price > pence)
     else return "No teller in town eats better."
   "Another {next.price - pence}p would have bought {next.label}."
 }
 
-pub fn tally(corner: Corner) -> Text {
-  muddled = corner.crowd.count(listener => {
+// This is of tonight alone until the last bow, and then of every night.
+pub fn tally(run: Run) -> Text {
+  corner = run.evening.corner
+  (stopped, paid) = if run.is_finished() {
+    (run.everyone(), run.nights().sum(night => night.gifts.size))
+  } else {
+    (corner.crowd, corner.gifts.size)
+  }
+
+  muddled = stopped.count(listener => {
     remember(listener.heard).episodes.any(episode => episode.ending is :borrowed(_))
   })
 
-  "{corner.crowd.size} stopped, {corner.gifts.size} paid, and {muddled} went home with the wrong answer."
+  "{stopped.size} stopped, {paid} paid, and {muddled} went home with the wrong answer."
 }
 
 // Returns the id of the listener whose story is most worth reading first.
