@@ -1,6 +1,6 @@
 import test_tabs { BrowserTab, css, wait }
 import ./helpers {
-  bow_early, figures, label_of, open_corner, six_beats, tap_picture, tell, text_of,
+  all_that_shows, bow_early, figures, label_of, open_corner, six_beats, tap_picture, tell, text_of,
 }
 import ./rules/helpers as rule_helpers { random_telling }
 
@@ -27,13 +27,6 @@ test "a reload keeps the evening in progress" {
   tell(tab, six_beats + ["Pass the hat"])
   tab.reload()
   expect figures(tab) == ["9", "6", "51p"]
-}
-
-fn all_that_shows(tab: BrowserTab) -> List<Text> {
-  ["The tale", "The crowd"].map(pane => {
-    tab.click(pane)
-    tab.screen()
-  })
 }
 
 test "whatever has been done, the page is the same after a reload" {

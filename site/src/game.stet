@@ -7,7 +7,7 @@ import ./repertoire { Repertoire }
 import ./rules/report
 import ./rules/tale { Move }
 import ./scene/stage { Stage }
-import ./serial { Serial }
+import ./serial { Diary, Serial }
 import ./sound
 import ./tune
 import ./words/book { Book }
@@ -28,10 +28,28 @@ pub live kept = @saved.value
 // every beat.
 live saved_place = storage.slot<Bookmark?>("evening", none, area: :session, shows_notice: false)
 
+// The browser keeps one serial for all of its tabs, and each tab keeps whether it's in that serial.
+live saved_serial = storage.slot<Diary?>(
+  "serial",
+  none,
+  shows_notice: false,
+  on.outside_change: catch_up(),
+)
+
+live was_in_serial = storage.slot("in_serial", false, area: :session, shows_notice: false)
+live kept_serial = @saved_serial.value?.resume()
+
+pub live is_serial_unsaved = @saved_serial.has_failed
+pub live unfinished_serial = if @kept_serial is some(found) and not found.performance.run.is_finished() {
+  some(found.performance)
+} else {
+  none
+}
+
 var single = first_performance()
 
 // While this tab is in a serial, its single evening waits as it was left.
-var told_serial: Serial? = none
+var told_serial = first_serial()
 
 live tonight = @told_serial?.performance else @single
 pub var staging = Stage(@tonight.run.evening.corner)
@@ -59,16 +77,26 @@ task keep_place {
   @saved_place.set(@single.bookmark())
 }
 
+task keep_format {
+  restart on @is_serial
+
+  @was_in_serial.set(@is_serial)
+}
+
 // The page takes up where this tab left off, unless its address asks for another crowd.
 fn first_performance() -> Performance {
-  asked_for = router.query("crowd")?.to_int()
-  if @saved_place.value?.resume() is some(resumed)
-      and (asked_for is none or asked_for == resumed.seed) {
-    return resumed
-  }
-
-  Performance(@kept.least_told(), asked_for else Random.below(crowds))
+  if @saved_place.value?.resume() is some(resumed) and suits_address(resumed.seed) { return resumed }
+  Performance(@kept.least_told(), crowd_in_address() else Random.below(crowds))
 }
+
+fn first_serial() -> Serial? {
+  found = try @kept_serial
+  if @was_in_serial.value and suits_address(found.diary.seed) { found } else { none }
+}
+
+fn crowd_in_address() -> Int? { router.query("crowd")?.to_int() }
+
+fn suits_address(crowd: Int) -> Bool { (crowd_in_address() else crowd) == crowd }
 
 pub fn consider(move: Move?) { @considered = move }
 
@@ -99,11 +127,34 @@ pub fn begin_next_night() {
 }
 
 fn go_on(step: Step) -> Bool {
-  if edit @told_serial is some(told) { told.go_on(step) } else { @single.go_on(step) }
+  var told = @told_serial else return @single.go_on(step)
+
+  // A tab that has been asleep may have missed some moves, and mustn't save over them.
+  @saved_serial.read_again()
+  catch_up()
+  if @told_serial != told or not told.go_on(step) { return false }
+  @saved_serial.set(told.diary)
+  @told_serial = told
+  true
+}
+
+// A tab that's in the serial follows the moves that are made in any other.
+fn catch_up() {
+  if @told_serial is some(told) and @kept_serial is some(found) and found.diary != told.diary {
+    continue_serial()
+  }
 }
 
 pub fn start_serial() {
-  @told_serial = Serial(@tonight.book, @seed)
+  @saved_serial.set(Diary { book: @tonight.book, seed: @seed })
+  continue_serial()
+}
+
+pub fn continue_serial() {
+  @told_serial = @kept_serial
+
+  // An address that named another crowd would bring that one at a reload.
+  if not suits_address(@seed) { router.replace("/") }
   set_stage()
 }
 

@@ -94,6 +94,13 @@ pub fn hints_on(tab: BrowserTab, label: Str) -> Text {
   shown
 }
 
+pub fn all_that_shows(tab: BrowserTab) -> List<Text> {
+  ["The tale", "The crowd"].map(pane => {
+    tab.click(pane)
+    tab.screen()
+  })
+}
+
 // Taps the canvas. `across` is a fraction of its width from the middle, and `y` is out of 480.
 pub fn tap_picture(tab: BrowserTab, across: F64, y: F64) {
   box = tab.bounding_box(css("canvas"))

@@ -157,6 +157,7 @@ action ask_to_bow() {
   skip if running
 
   if game.corner.has_more_to_tell() {
+    asked_at = copy game.corner
     detail = "You still have {game.corner.beats_left().with_noun("beat", "beats")}."
     if not await dialog.confirm(
       if game.run.has_night_to_come() { "End the night here?" } else { "End the tale here?" },
@@ -166,6 +167,9 @@ action ask_to_bow() {
     ) {
       return
     }
+
+    // Another tab may have moved the serial on while the question was open.
+    if game.corner != asked_at { return }
   }
 
   game.bow()

@@ -1,0 +1,146 @@
+// The one serial that the browser keeps, across reloads, visits and tabs.
+import test_tabs { BrowserTab, css, wait }
+import ./helpers {
+  all_that_shows, bow, figures, label_of, open_corner, open_serial, six_beats, tell, text_of,
+}
+import ./rules/helpers as rule_helpers { one_beat_into_night_two, three_nights }
+
+with test_tabs
+
+fn continued(address: Str = "/") -> BrowserTab {
+  tab = open_corner(address: address)
+  tell(tab, ["Continue the serial"])
+  tab
+}
+
+// This leaves out the tab's address.
+fn page_in(tab: BrowserTab) -> List<Text> {
+  all_that_shows(tab).flat_map(screen => screen.lines()[1..].map(line => Text(line)))
+}
+
+test "a new visit continues the serial as it was left, even after a whole single evening" {
+  set_time_limit(120s)
+  earlier = open_serial(nights: one_beat_into_night_two)
+  left = page_in(earlier)
+  earlier.close()
+
+  tab = open_corner(address: "/")
+  if each(false, true) {
+    names = tab.texts(css(".mystery h2")).map(heading => heading.lower_ascii())
+    tell(tab, names.flat_map(name => ["Open {name}", "Resolve {name}"]) + ["Take a bow"])
+  }
+
+  tell(tab, ["Continue the serial"])
+  expect page_in(tab) == left
+}
+
+test "a reload stays in the serial, during a night, between nights and at the ending" {
+  set_time_limit(120s)
+  tab = open_serial()
+  for step in ["Open the lighthouse", "bow", "Begin night 2", "bow", "Begin night 3", "bow"] {
+    if step == "bow" { bow(tab) } else { tell(tab, [step]) }
+    before = all_that_shows(tab)
+    tab.reload()
+    expect all_that_shows(tab) == before
+  }
+
+  // It's finished, so it isn't offered, and nobody is asked before it's replaced.
+  visit = open_corner()
+  expect not visit.is_visible("Continue the serial")
+  tell(visit, ["Tell it as a serial"])
+  expect text_of(visit, ".billing p") == "Night 1 of 3, crowd 7"
+}
+
+test "a reload stays in a serial that was continued at another crowd's address" {
+  open_serial(nights: [[:open(:love)]]).close()
+  tab = continued(address: "/?crowd=8")
+  tab.reload()
+  expect text_of(tab, ".billing p") == "Night 1 of 3, crowd 7"
+
+  // An address still brings the crowd that it names.
+  tab.visit("/?crowd=9")
+  expect text_of(tab, ".billing p") == "Crowd 9" and tab.is_visible("Continue the serial")
+}
+
+test "leaving the serial goes back to the tab's evening, and neither disturbs the other" {
+  open_serial(nights: [[:open(:love)]]).close()
+  tab = open_corner()
+  tell(tab, six_beats[..2] + ["Continue the serial", "Open the lighthouse", "Leave the serial"])
+  tab.reload()
+  expect text_of(tab, ".billing p") == "Crowd 7" and figures(tab)[0] == "14"
+  tell(tab, ["Continue the serial"])
+  expect text_of(tab, ".open h2") == "The widow's supper | The lighthouse"
+}
+
+test "an unfinished serial is only replaced after asking, and then in every tab" {
+  first = open_serial(nights: [[:open(:love)]])
+  second = open_corner(address: "/?crowd=8")
+  tell(second, ["Tell it as a serial", "Keep it"])
+  expect text_of(second, ".billing p") == "Crowd 8" and figures(continued())[0] == "9"
+
+  tell(second, ["Tell it as a serial", "Replace it"])
+  expect text_of(first, ".billing p") == "Night 1 of 3, crowd 8" and figures(first)[0] == "10"
+  first.reload()
+  expect text_of(first, ".billing p") == "Night 1 of 3, crowd 8"
+}
+
+test "two tabs that take turns tell one serial, and its hat is collected once" {
+  set_time_limit(120s)
+  (first, second) = (open_serial(), continued())
+  for at, move in three_nights[0] {
+    tell(if at % 2 == 0 { first } else { second }, [label_of(move)])
+  }
+
+  bow(second)
+  expect figures(first)[2] == "40p" and page_in(first) == page_in(second)
+  expect page_in(continued()) == page_in(first)
+}
+
+test "two tabs that move at the same moment end up in the same serial" {
+  (first, second) = (open_serial(), continued())
+  first.click("Open the lighthouse")
+  second.click("Open the stolen bell")
+  wait(1s)
+  expect figures(first)[0] != "10" and page_in(first) == page_in(second)
+}
+
+test "a question that was asked on one night can't end the next" {
+  (first, second) = (open_serial(), continued())
+  first.click("Take a bow")
+  bow(second)
+  tell(second, ["Begin night 2"])
+  tell(first, ["End it"])
+  expect text_of(first, ".billing p") == "Night 2 of 3, crowd 7" and first.is_visible("Take a bow")
+}
+
+test "what the page saved before it had serials still opens" {
+  tab = open_corner()
+  tab.store(:local, "repertoire", `{"best_hat":51,"found":["saltmarrow/crime/2"]}`)
+  tab.store(
+    :session,
+    "evening",
+    `{"book":"palace","seed":7,"moves":[{"open":"love"}],"has_bowed":true}`,
+  )
+  tab.reload()
+  expect figures(tab)[0] == "15" and text_of(tab, ".best") == "Your best hat: 51p"
+  expect tab.texts(css(".book small"))[0] == "1 of 15 answers found"
+}
+
+test "a saved serial that can't be read or played gives way to a single evening" {
+  tab = open_serial(nights: [[:open(:love)]])
+  saved = tab.stored(:local, "serial") else panic("a beat has been told")
+  tab.store(:local, "serial", each("nonsense", saved.replace("open", "resolve")))
+  tab.reload()
+  expect figures(tab)[0] == "16" and not tab.is_visible("Continue the serial")
+}
+
+test "a serial can be played in a browser that won't store it, and the page says so" {
+  tab = open_corner()
+  is_full_from_the_start = each(true, false)
+  tab.set_storage_full(is_full_from_the_start)
+  tell(tab, ["Tell it as a serial"])
+  expect tab.is_visible("This browser won't save it.") == is_full_from_the_start
+  tab.set_storage_full(true)
+  tell(tab, six_beats + ["Pass the hat"])
+  expect figures(tab)[2] == "50p" and tab.is_visible("This browser won't save it.")
+}
