@@ -29,18 +29,16 @@ pub live kept = @saved.value
 live saved_place = storage.slot<Bookmark?>("evening", none, area: :session, shows_notice: false)
 
 // The browser keeps one serial for all of its tabs, and each tab keeps whether it's in that serial.
-live saved_serial = storage.slot<Diary?>(
-  "serial",
-  none,
-  shows_notice: false,
-  on.outside_change: catch_up(),
-)
+live saved_serial =
+  storage.slot<Diary?>("serial", none, shows_notice: false, on.outside_change: catch_up())
 
 live was_in_serial = storage.slot("in_serial", false, area: :session, shows_notice: false)
 live kept_serial = @saved_serial.value?.resume()
 
 pub live is_serial_unsaved = @saved_serial.has_failed
-pub live unfinished_serial = if @kept_serial is some(found) and not found.performance.run.is_finished() {
+
+pub live unfinished_serial = if @kept_serial is some(found)
+    and not found.performance.run.is_finished() {
   some(found.performance)
 } else {
   none
@@ -59,7 +57,7 @@ var considered: Move? = none
 
 pub var pane = Pane.guide
 
-// This is the id of the listener whose card is open.
+// This is the place in `folk` of the listener whose card is open.
 pub var selected: Int? = none
 
 pub live script = @tonight.book.script()
@@ -68,6 +66,11 @@ pub live run = @tonight.run
 pub live evening = @run.evening
 pub live corner = @evening.corner
 pub live is_serial = @corner.format == :serial
+pub live folk = @run.folk()
+
+pub live coming_back =
+  List.filled_by(@folk.size, id => id).filter(id => @run.outlook_for(@folk[id]) == :coming_back)
+
 pub live latest = @tonight.latest
 pub live forecast = if @considered is some(move) { report.forecast(@evening, move) } else { none }
 
@@ -85,7 +88,10 @@ task keep_format {
 
 // The page takes up where this tab left off, unless its address asks for another crowd.
 fn first_performance() -> Performance {
-  if @saved_place.value?.resume() is some(resumed) and suits_address(resumed.seed) { return resumed }
+  if @saved_place.value?.resume() is some(resumed) and suits_address(resumed.seed) {
+    return resumed
+  }
+
   Performance(@kept.least_told(), crowd_in_address() else Random.below(crowds))
 }
 
@@ -117,7 +123,7 @@ pub fn play(move: Move) {
 pub fn bow() {
   if not go_on(:bow) { return }
   show_change()
-  select(verdict.oddest_listener(@corner))
+  select(verdict.oddest_listener(@folk))
   (told, finished) = (@tonight.book, copy @tonight.run)
   @saved.change(it => it.add(told, finished))
 }

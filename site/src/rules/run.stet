@@ -17,6 +17,10 @@ const timetable: List<(Size, Size)> = first_night.map(beat => (1, beat))
 
 claim timetable.size == town_size
 
+// Someone who `left_off` doesn't know how the tale ends, and won't be back for it. Someone who was
+// `too_late` meant to hear the last night, but its bow came before they were due.
+pub type Outlook = ended | left_off | coming_back | too_late
+
 // `past` has each earlier night as its bow left it.
 pub type Run {
   town: List<Person>,
@@ -103,6 +107,17 @@ pub fn Run.folk(self) -> List<Listener> {
   if not corner.is_over { return corner.crowd }
   others = if @has_night_to_come() { @returning() } else { @everyone() }
   corner.crowd + others.filter(other => corner.listener_named(other.person.name) is none)
+}
+
+// `listener` is one of the folk. Nobody is said to be coming back until the teller has bowed.
+pub fn Run.outlook_for(self, listener: Listener) -> Outlook {
+  corner = @evening.corner
+  if @is_finished() {
+    if corner.listener_named(listener.person.name) is not none { return :ended }
+    return if listener.would_come_back() { :too_late } else { :left_off }
+  }
+
+  if corner.is_over and listener.would_come_back() { :coming_back } else { :left_off }
 }
 
 // Returns each night's hat, with nothing for a night that hasn't been told.

@@ -17,7 +17,9 @@ pub view Billing() {
       <button class="small" on.click={game.leave_serial()}>"Leave the serial"</button>
     } else {
       if game.unfinished_serial is not none {
-        <button class="small primary" on.click={game.continue_serial()}>"Continue the serial"</button>
+        <button class="small primary" on.click={game.continue_serial()}>
+          "Continue the serial"
+        </button>
       }
       if game.corner.tale.beats.is_empty() and not game.corner.is_over { <SerialButton/> }
     }

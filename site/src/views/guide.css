@@ -15,3 +15,7 @@ li { display: flex; align-items: center; gap: 0.55rem; margin: 0 }
 .mark.idle { color: #8a7a96; padding-bottom: 0.45em; line-height: 1 }
 .mark :global(svg) { width: 0.9em; height: 0.9em; color: var(--ink) }
 .scarf { background: #ff8fa8; clip-path: polygon(0 10%, 100% 10%, 100% 100%, 62% 100%, 62% 48%, 0 48%) }
+
+.serial { margin-bottom: 0.6rem; padding: 0.5rem 0.6rem 0; overflow: hidden; border-radius: 8px; background: var(--raised); color: var(--faint) }
+.serial b { color: var(--paper) }
+.serial :global(.star) { vertical-align: -0.15em }

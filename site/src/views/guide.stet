@@ -1,12 +1,16 @@
 import icons { Icon }
+import ../game
 import ../rules/corner { Format, ring_size }
-import ./sign { Sign }
+import ./sign { Sign, Star }
 
 pub view Guide() {
   <p class="lead">
-    "You have {Format.single.beats} beats to earn your supper. "
+    "You have {game.corner.format.beats} beats "
+    if game.is_serial { "a night " }
+    "to earn your supper. "
     "People keep arriving, and each knows only what they've heard."
   </p>
+  if game.is_serial { <SerialRules/> }
   <dl>
     <dt>"Open"</dt>
     <dd>"a mystery to hook everyone here. More than three at once will swamp them."</dd>
@@ -34,4 +38,23 @@ pub view Guide() {
     </li>
   </ul>
   <p>"Tap anyone to see what they know."</p>
+  if not game.is_serial { <SerialRules/> }
+}
+
+view SerialRules() {
+  <section class="serial" aria-label="A serial">
+    <p>
+      <b>"A serial"</b>
+      " is one tale over {Format.serial.nights} nights of {Format.serial.beats} beats, "
+      "or until all five mysteries are resolved. Each night has its own hat, and you're judged by "
+      "the leanest. This browser keeps one serial, so you can leave it and continue later."
+    </p>
+    <p>
+      <Star/>
+      <b>"A regular"</b>
+      " comes back because they're still waiting for an answer, and either ran out of time or "
+      "stayed for the bow. They stop at the same point each night, and remember all that they've "
+      "heard. Nobody pays twice in a serial, so save some for tomorrow."
+    </p>
+  </section>
 }

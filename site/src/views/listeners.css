@@ -16,6 +16,8 @@ p { margin: 0 }
 .summary { font-size: 0.82rem }
 
 .attendance { display: grid; grid-template-columns: repeat(16, minmax(0, 1.2rem)); font-size: 0.7rem }
+.attendance + .attendance { margin-top: -0.35rem }
+.attendance > small { grid-column: span 3; font-size: inherit; white-space: nowrap }
 .attendance > span { display: grid; place-items: center; opacity: 0.18 }
 .attendance > .heard { opacity: 1 }
 

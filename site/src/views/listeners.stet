@@ -1,16 +1,18 @@
 // The list of everyone who has stopped, and a closer look at one of them.
 import icons { Icon }
 import ../game
+import ../rules/corner { Corner }
 import ../rules/listener { Listener, most_curiosity }
 import ../words/commentary
 import ../words/hearsay
-import ./sign { Sign }
+import ../words/history
+import ./sign { Sign, Star }
 
 pub view ListenerList() {
-  live crowd = game.corner.crowd
-  live ids = List.filled_by(@crowd.size, id => id)
+  live ids = List.filled_by(game.folk.size, id => id).filter(id => not game.coming_back.has(id))
 
   <Group title="Here now" ids={@ids.filter(id => not game.corner.has_gone_home(id))}/>
+  <Group title="Coming back tomorrow" ids={game.coming_back}/>
   <Group title="Gone home, with a story" ids={@ids.filter(id => game.corner.has_gone_home(id))}/>
 }
 
@@ -19,12 +21,13 @@ view Group(title: Str, ids: List<Int>) {
   <h2 class="group">{title}</h2>
   <ul class="people">
     for id in ids {
-      listener = game.corner.crowd.get(id) else continue
+      listener = game.folk.get(id) else continue
       <li>
         <button class="plain" aria-label={listener.person.name} on.click={game.select(id)}>
           <span class="name">{listener.person.name}</span>
+          if listener.is_regular() { <Star/> }
           for thread in listener.waiting_for() { <Sign thread={thread}/> }
-          <small>{commentary.money(game.corner, id)}</small>
+          <small>{commentary.money(game.corner, listener)}</small>
         </button>
       </li>
     }
@@ -32,19 +35,22 @@ view Group(title: Str, ids: List<Int>) {
 }
 
 pub view ListenerCard(id: Int) {
-  listener = game.corner.crowd.get(id) else return
+  listener = game.folk.get(id) else return
   person = listener.person
 
   <article class="listener">
     <header>
       <div>
         <h2>{person.name}</h2>
-        <small>"A {person.trade.label}, and a fan of {person.fancy.label.lower_ascii()}"</small>
+        regular = if listener.is_regular() { " a regular," } else { "" }
+        <small>
+          "A {person.trade.label},{regular} and a fan of {person.fancy.label.lower_ascii()}"
+        </small>
       </div>
       <button
         class="ghost icon"
         aria-label="Next listener"
-        on.click={game.select((id + 1) % game.corner.crowd.size)}
+        on.click={game.select((id + 1) % game.folk.size)}
       >
         <Icon name={icons.chevron_right}/>
       </button>
@@ -52,8 +58,16 @@ pub view ListenerCard(id: Int) {
         <Icon name={icons.x}/>
       </button>
     </header>
-    <Attendance listener={listener}/>
-    <p class="summary">{commentary.visit(game.corner, id)}</p>
+    for at, night in game.run.nights() key at {
+      <Attendance night={night} name={person.name} number={at + 1}/>
+    }
+    <p class="summary">
+      if game.is_serial {
+        {history.of(game.script, game.run, id).join(" ")}
+      } else {
+        {commentary.visit(game.corner, id)}
+      }
+    </p>
     if game.corner.has_gone_home(id) {
       <Story listener={listener}/>
     } else {
@@ -62,11 +76,13 @@ pub view ListenerCard(id: Int) {
   </article>
 }
 
-// There's a mark for each beat of the tale, which is lit if they heard it.
-view Attendance(listener: Listener) {
+// There's a mark for each beat of the night, which is lit if they heard it.
+view Attendance(night: Corner, name: Str, number: Int) {
   <div class="attendance" aria-hidden="true">
-    for at, beat in game.corner.tale.beats key at {
-      was_heard = listener.missed <= at < listener.missed + listener.heard.size
+    if game.is_serial { <small>"Night {number}"</small> }
+    for at, beat in night.tale.beats[night.told_earlier..] key at {
+      was_heard =
+        night.listener_named(name) is some(then) and then.missed <= at < then.missed + then.stayed()
       <span class.heard={was_heard}>
         if beat.thread() is some(thread) {
           <Sign thread={thread}/>
@@ -105,7 +121,8 @@ view Gauge(label: Str, amount: Int, most: Int) {
 view Story(listener: Listener) {
   <blockquote class="story">
     <small>"As told {hearsay.audience_of(listener.person.trade)}"</small>
-    for i, passage in hearsay.retell(game.script, listener) key i {
+    for i, passage in hearsay.retell(game.script, listener, outlook: game.run.outlook_for(listener))
+        key i {
       <p>
         if passage.thread is some(thread) { <Sign thread={thread}/> }
         {passage.text}

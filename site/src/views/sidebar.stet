@@ -28,16 +28,17 @@ pub view Sidebar() {
 }
 
 view Transcript() {
-  live beats = game.corner.tale.beats
-
   <h2>{game.script.title}</h2>
   <p class="prologue">{game.script.prologue}</p>
-  <ol class="transcript">
-    for at, beat in @beats key at {
-      <li>
-        if beat.thread() is some(thread) { <Sign thread={thread}/> }
-        <p>{narration.line(game.script, @beats[..at + 1])}</p>
-      </li>
-    }
-  </ol>
+  for earlier, night in game.run.nights() key earlier {
+    if game.is_serial { <h3>"Night {earlier + 1}"</h3> }
+    <ol class="transcript">
+      for at in night.told_earlier..night.tale.beats.size {
+        <li>
+          if night.tale.beats[at].thread() is some(thread) { <Sign thread={thread}/> }
+          <p>{narration.line(game.script, night.tale.beats[..at + 1])}</p>
+        </li>
+      }
+    </ol>
+  }
 }

@@ -1,7 +1,9 @@
 import test_tabs { css, wait }
 import ../helpers {
-  bell_twice_recapped, bow_early, open_corner, six_beats, tap_picture, tell, text_of,
+  bell_twice_recapped, bow, bow_early, open_corner, open_serial, six_beats, tap_picture, tell,
+  text_of,
 }
+import ../rules/helpers as rule_helpers { one_beat_into_night_two }
 
 with test_tabs
 
@@ -91,4 +93,42 @@ test "a keyboard can step through everyone, and round to the first again" {
   expect text_of(tab, ".listener h2") == "Mr. Pomfret"
   tab.press("enter")
   expect text_of(tab, ".listener h2") == "Hobbs"
+}
+
+test "in a serial, the list marks regulars, and a card and the tale go night by night" {
+  set_time_limit(120s)
+  tab = open_serial(nights: one_beat_into_night_two)
+  expect text_of(tab, ".people li:has(.star) .name")
+    == "Hobbs | Dorcas | Little Mo | Mr. Pomfret | Old Kit | Lady Maud"
+  tell(tab, ["Dorcas"])
+  expect text_of(tab, ".listener header small") == "A baker, a regular, and a fan of ghosts"
+  expect text_of(tab, ".summary")
+    == "Heard beats 1 to 8 of night 1, and ran out of time. Heard beat 1 of night 2 so far. "
+      + "Gave 6p on night 1, from a purse of 12p. Waiting for the lighthouse."
+  expect tab.count(css(".attendance > span")) == 11 and tab.count(css(".attendance > .heard")) == 9
+
+  tell(tab, ["The tale"])
+  expect text_of(tab, ".pane h3") == "Night 1 | Night 2"
+  expect tab.count(css(".transcript:first-of-type li")) == 10
+  expect text_of(tab, ".transcript:last-of-type p") == text_of(tab, ".spoken")
+
+  // Those who weren't yet due have cards and stories too.
+  bow(tab)
+  tell(tab, ["Back to everyone"])
+  expect text_of(tab, ".group") == "Coming back tomorrow | Gone home, with a story"
+  expect tab.count(css(".people:first-of-type li")) == 13
+  expect text_of(tab, ".people:last-of-type .name") == "Hafiz | Tam | Dr. Quill"
+  tell(tab, ["Sister Clare"])
+  expect text_of(tab, ".summary").ends_with("Coming back tomorrow.")
+  expect text_of(tab, ".story p:last-child").ends_with("I'm going back tomorrow, to hear the rest.")
+}
+
+test "the guide explains a serial, and gives the beats of whatever is being told" {
+  tab = open_corner()
+  expect text_of(tab, ".lead").starts_with("You have 16 beats to earn")
+  rules = text_of(tab, ".serial p")
+  expect rules.starts_with("A serial is one tale over 3 nights of 10 beats")
+  tell(tab, ["Tell it as a serial"])
+  expect text_of(tab, ".lead").starts_with("You have 10 beats a night to earn")
+  expect text_of(tab, ".serial p") == rules
 }

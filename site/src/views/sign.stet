@@ -13,3 +13,8 @@ pub view Sign(thread: Thread) {
     }
   </span>
 }
+
+// A regular's mark, like the one that's drawn beside them on the street.
+pub view Star() {
+  <span class="star" role="img" aria-label="Regular"><Icon name={icons.star}/></span>
+}

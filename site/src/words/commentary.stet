@@ -1,6 +1,6 @@
 // What the page says about the crowd, as opposed to what the teller says to it.
 import ../rules/corner { Corner }
-import ../rules/listener { Departure }
+import ../rules/listener { Departure, Listener }
 import ../rules/report { Report }
 import ./narration { listed }
 
@@ -78,29 +78,32 @@ fn last_hat(corner: Corner, report: Report) -> Text {
 }
 
 // A word or two on where someone stands with the hat.
-pub fn money(corner: Corner, id: Int) -> Text {
-  listener = corner.crowd[id]
-  if listener.paid > 0 { return "gave {listener.paid}p" }
-  if corner.has_gone_home(id) { return "gave nothing" }
+pub fn money(corner: Corner, listener: Listener) -> Text {
+  if listener.given() > 0 { return "gave {listener.given()}p" }
+  if corner.is_over or not listener.is_present() { return "gave nothing" }
   if listener.offer() > 0 { "offers {listener.offer()}p" } else { "no offer yet" }
 }
 
 // For example, "Heard beats 3 to 9, and lost interest. Gave 4p."
 pub fn visit(corner: Corner, id: Int) -> Text {
   listener = corner.crowd[id]
-  (first, last) = (listener.missed + 1, listener.missed + listener.heard.size)
-  heard = match listener.heard.size {
+  stay = beats_heard(listener) + how_it_ended(corner, listener)
+  "{stay}. {capitalized(money(corner, listener))}, from a purse of {listener.person.trade.purse}p."
+}
+
+pub fn beats_heard(listener: Listener) -> Text {
+  (first, last) = (listener.missed + 1, listener.missed + listener.stayed())
+  match listener.stayed() {
     0 => "Heard nothing"
     1 => "Heard beat {first}"
     else => "Heard beats {first} to {last}"
   }
-
-  ending = match listener.departure() {
-    some(departure) => ", and {how_they_left(departure)}"
-    none => if corner.is_over { ", and was there at the end" } else { " so far" }
-  }
-
-  "{heard}{ending}. {capitalized(money(corner, id))}, from a purse of {listener.person.trade.purse}p."
 }
 
-fn capitalized(text: Str) -> Text { text[..1].upper_ascii() + text[1..] }
+pub fn how_it_ended(corner: Corner, listener: Listener) -> Text {
+  if listener.departure() is some(departure) { return ", and {how_they_left(departure)}" }
+  if not corner.is_over { return " so far" }
+  if corner.format == :serial { ", and was there at the bow" } else { ", and was there at the end" }
+}
+
+pub fn capitalized(text: Str) -> Text { text[..1].upper_ascii() + text[1..] }

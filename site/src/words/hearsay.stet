@@ -2,6 +2,7 @@
 import ../rules/listener { Listener }
 import ../rules/memory { Episode, remember }
 import ../rules/person { Trade }
+import ../rules/run { Outlook }
 import ../rules/tale { Clue, Thread }
 import ./narration { listed }
 import ./script { Script }
@@ -69,9 +70,9 @@ fn voice_of(trade: Trade) -> Voice {
 
 pub fn audience_of(trade: Trade) -> Str { voice_of(trade).audience }
 
-pub fn retell(script: Script, listener: Listener) -> List<Passage> {
+pub fn retell(script: Script, listener: Listener, outlook: Outlook = :ended) -> List<Passage> {
   recalled = remember(listener.heard)
-  var passages = recalled.episodes.map(episode => retell_episode(script, episode))
+  var passages = recalled.episodes.map(episode => retell_episode(script, episode, outlook))
   if not recalled.stray_clues.is_empty() {
     passages.push(Passage {
       text: "It had {scraps(script, recalled.stray_clues)} in it, for some reason.",
@@ -85,16 +86,17 @@ pub fn retell(script: Script, listener: Listener) -> List<Passage> {
 
   if passages.is_empty() { passages.push(Passage { text: no_story(listener) }) }
   greeting = Passage { text: voice_of(listener.person.trade).greeting }
-  [greeting] + passages + [Passage { text: parting(listener) }]
+  [greeting] + passages + [Passage { text: parting(listener, outlook) + sequel(outlook) }]
 }
 
-fn retell_episode(script: Script, episode: Episode) -> Passage {
+fn retell_episode(script: Script, episode: Episode, outlook: Outlook) -> Passage {
   var text = copy script.mystery(episode.question).question
   if not episode.clues.is_empty() { text.add(" Well, consider {scraps(script, episode.clues)}.") }
   text.add(match episode.ending {
     :heard(answer) => " It's because {script.truth(answer).gist}. {script.truth(answer).flourish}"
     :borrowed(answer) => " As far as I could tell, it's because {script.truth(answer).gist}."
     :guessed(clue) => " I never heard, but I blame {script.hint(clue).scrap}."
+    :missing if outlook == :coming_back => " I haven't found out yet, and I shan't sleep."
     :missing => " I never found out, and I shan't sleep."
   })
 
@@ -113,12 +115,22 @@ fn no_story(listener: Listener) -> Text {
   }
 }
 
-fn parting(listener: Listener) -> Text {
+fn parting(listener: Listener, outlook: Outlook) -> Text {
   match listener.departure() {
     some(:confused) => "By then my head hurt, so I came away."
     some(:satisfied) => "That was all I'd wanted to know, so I came home happy."
     some(:incurious) => "Then I found that I didn't much mind what came next."
     some(:out_of_time) => "I'd have stayed, but {voice_of(listener.person.trade).errand}."
-    none => "And that was the end."
+    none => if outlook == :ended {
+      "And that was the end."
+    } else {
+      "And that was all for the night."
+    }
   }
+}
+
+table sequel(outlook: Outlook) -> Str {
+  :coming_back        => " I'm going back tomorrow, to hear the rest."
+  :too_late           => " I went back for the rest, but the teller had gone."
+  :ended or :left_off => ""
 }

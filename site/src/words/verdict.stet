@@ -1,5 +1,5 @@
 // How the evening is judged.
-import ../rules/corner { Corner }
+import ../rules/listener { Listener }
 import ../rules/memory { remember }
 import ../rules/run { Run }
 
@@ -31,7 +31,7 @@ pub fn tally(run: Run) -> Text {
   (stopped, paid) = if run.is_finished() {
     (run.everyone(), run.nights().sum(night => night.gifts.size))
   } else {
-    (corner.crowd, corner.gifts.size)
+    (copy corner.crowd, corner.gifts.size)
   }
 
   muddled = stopped.count(listener => {
@@ -42,9 +42,9 @@ pub fn tally(run: Run) -> Text {
 }
 
 // Returns the id of the listener whose story is most worth reading first.
-pub fn oddest_listener(corner: Corner) -> Int? {
-  List.filled_by(corner.crowd.size, id => id).max_by(id => {
-    remember(corner.crowd[id].heard).episodes.sum(episode => match episode.ending {
+pub fn oddest_listener(folk: [Listener]) -> Int? {
+  List.filled_by(folk.size, id => id).max_by(id => {
+    remember(folk[id].heard).episodes.sum(episode => match episode.ending {
       :borrowed(_) => 10
       :guessed(_) => 4
       :heard(_) => 2
