@@ -3,7 +3,7 @@ import browser
 import ../rules/listener { Departure, Listener }
 import ./bubble
 import ./figure { Face, Pose, color_for, face_for }
-import ./paint { Pen, at, brass, glow, hoop, oval, paper, scatter, tag }
+import ./paint { Pen, at, brass, glow, hoop, ink, line, oval, paper, scatter, shape, tag }
 import ./places { Spot }
 import ./shot { Shot }
 import ./stage { Actor }
@@ -28,6 +28,7 @@ pub fn draw_labels(pen: Pen, shot: Shot) {
         () => draw_overhead(pen, shot, actor.id),
       )
       draw_underfoot(pen, shot, actor.id)
+      if listener.is_regular() { draw_star(pen, listener) }
     })
   }
 }
@@ -46,11 +47,20 @@ fn draw_overhead(pen: Pen, shot: Shot, id: Int) {
   }
 }
 
+// A regular has this beside their head.
+fn draw_star(pen: Pen, listener: Listener) {
+  star = "M0-11 3.2-4.4 10.5-3.4 5.2 1.7 6.5 8.9 0 5.5-6.5 8.9-5.2 1.7-10.5-3.4-3.2-4.4z"
+  at(pen, -25.0, -0.72 * figure.height_of(listener.person), 1.0, () => {
+    line(pen, ink, 3.5, star)
+    shape(pen, paper, star)
+  })
+}
+
 // This is what they'd give.
 fn draw_underfoot(pen: Pen, shot: Shot, id: Int) {
   listener = shot.corner.crowd[id]
   if not listener.is_present() or shot.corner.is_over { return }
-  if listener.paid > 0 {
+  if listener.given() > 0 {
     at(pen, 0.0, -1.0, 0.85, () => tag(pen, "paid", "#b3a6c4", 0.0, 0.0))
   } else if listener.offer() > 0 {
     tag(pen, "{listener.offer()}p", brass, 0.0, -1.0)

@@ -1,5 +1,5 @@
-// The town after the tale. Everyone who stopped is at a lit window, in the order that they came,
-// and the windows of those who never came are dark.
+// The town after the bow. Everyone who stopped is at a lit window, in the order that they came, and
+// then anyone else who has a story tonight. The other windows are dark.
 import browser
 import ../rules/evening { town_size }
 import ../rules/listener { Listener }
@@ -12,6 +12,7 @@ const columns = 10
 const eaves = 92.0
 const story_height = 126.0
 const pane_height = 86.0
+const returning = "#b8f0c0"
 const walls: List<Text> = ["#4a2f4c", "#34345c", "#55383f", "#2c3e52", "#45305a"]
 
 pub fn draw(pen: Pen, shot: Shot) {
@@ -42,7 +43,7 @@ pub fn listener_at(shot: Shot, x: F64, y: F64) -> Int? {
   column = (x / shot.width * F64(columns)).floor().to_int_clamped(0, columns - 1)
   floor = ((y - eaves) / story_height).floor().to_int_clamped(0, town_size / columns - 1)
   id = floor * columns + column
-  if id < shot.corner.crowd.size { id } else { none }
+  if id < shot.folk.size { id } else { none }
 }
 
 fn draw_house(pen: Pen, house: Int, width: F64) {
@@ -57,7 +58,7 @@ fn draw_house(pen: Pen, house: Int, width: F64) {
 fn draw_window(pen: Pen, shot: Shot, id: Int, width: F64) {
   half = width / 2.0
   opening = "M{-half} {pane_height}V16Q{-half} 0 0 0T{half} 16V{pane_height}z"
-  listener = shot.corner.crowd.get(id) else {
+  listener = shot.folk.get(id) else {
     shape(pen, "#1c1730", opening)
     line(pen, "#3a3152", 2.5, "{opening}M0 0V{pane_height}M{-half} 38H{half}")
     return
@@ -90,8 +91,13 @@ fn draw_window(pen: Pen, shot: Shot, id: Int, width: F64) {
     pane_height + 10.0,
     room: width + 4.0,
   )
-  if listener.paid > 0 {
-    at(pen, half - 8.0, 2.0, 0.9, () => tag(pen, "{listener.paid}p", brass, 0.0, 0.0))
+  if listener.given() > 0 {
+    at(pen, half - 8.0, 2.0, 0.9, () => tag(pen, "{listener.given()}p", brass, 0.0, 0.0))
+  }
+
+  if shot.coming_back.has(id) {
+    block(pen, returning, -half - 3.0, pane_height - 15.0, width + 6.0, 16.0, corner: 4.0)
+    write(pen, "returning", ink, 11.5, 0.0, pane_height - 7.5, room: width + 2.0)
   }
 }
 
@@ -109,6 +115,6 @@ fn draw_occupant(pen: Pen, listener: Listener, time: F64, is_talking: Bool) {
 fn mood_of(listener: Listener) -> Face {
   if listener.departure() == :satisfied { return :contented }
   if listener.confusion > 0 { return :puzzled }
-  if listener.paid > 0 { return :delighted }
+  if listener.given() > 0 { return :delighted }
   if listener.departure() == :incurious { :weary } else { :calm }
 }

@@ -54,7 +54,7 @@ fn rows_for(crowd: [Listener]) -> Map<Int, Size> {
   for id, listener in crowd {
     if not listener.is_present() { continue }
     ahead = wanted.size
-    wanted[id] = if listener.heard.is_empty() or ahead >= rows[0].size + rows[1].size {
+    wanted[id] = if listener.stayed() == 0 or ahead >= rows[0].size + rows[1].size {
       2
     } else if ahead >= rows[0].size {
       1

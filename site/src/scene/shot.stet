@@ -1,5 +1,5 @@
 import ../rules/corner { Corner }
-import ../rules/listener { Reaction }
+import ../rules/listener { Listener, Reaction }
 import ../rules/report { Report }
 import ./places { Spot }
 import ./stage { Stage, reaction_seconds }
@@ -7,6 +7,8 @@ import ./stage { Stage, reaction_seconds }
 // All that's needed to draw one frame. `is_still` is for people who have asked for less motion.
 pub data Shot {
   corner: Corner,
+  folk: List<Listener> = [],  // These have a window once the teller has bowed.
+  coming_back: List<Int> = [],
   stage: Stage,
   latest: Report,
   forecast: Report?,  // This is for the move that the teller is considering.

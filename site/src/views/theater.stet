@@ -26,6 +26,8 @@ fn wants_less_motion() -> Bool { Window.matches_media("(prefers-reduced-motion: 
 fn shot_at(width: F64) -> Shot {
   Shot {
     corner: game.corner,
+    folk: game.folk,
+    coming_back: game.coming_back,
     stage: game.staging,
     latest: game.latest,
     forecast: game.forecast,

@@ -1,9 +1,9 @@
 // These read pixels back from the canvas. Hobbs is the first to arrive, so he stands on the chalk
 // mark to the teller's left, and Old Kit is the fifth, at the ring's left end.
 import test_tabs { BrowserTab, css, wait }
-import ../helpers { bow_early, label_of, open_corner, six_beats, tell }
+import ../helpers { bow, bow_early, label_of, open_corner, open_serial, six_beats, tell }
 import ../rules/evening { Evening }
-import ../rules/helpers as rule_helpers { random_telling }
+import ../rules/helpers as rule_helpers { one_beat_into_night_two, random_telling, three_nights }
 import ../rules/listener { Reaction }
 import ../rules/report
 import ../scene/places
@@ -206,4 +206,45 @@ test "the windows are lit in order of arrival, and only those who paid have a pr
 
   // Hobbs paid, and Mr. Pomfret, three windows along, didn't.
   expect color_at(tab, -0.45, 30.0, 101.0) == brass and color_at(tab, -0.15, 30.0, 101.0) != brass
+}
+
+test "a regular has a star, and someone who paid on an earlier night is marked as paid" {
+  set_time_limit(120s)
+  tab = open_serial(nights: one_beat_into_night_two)
+  tab.reload()
+  wait(1s)
+
+  // Hobbs and Dorcas are regulars, of whom she has paid. Hafiz is a stranger.
+  dorcas = (0.125, 420.0)
+  hafiz = (-0.33, 462.0)
+  expect [hobbs, dorcas, hafiz].map(feet => color_by(tab, feet, -25.0, 73.0) == "fdf3dc")
+    == [true, true, false]
+  expect color_by(tab, hobbs, 0.0, 9.0) == brass and color_by(tab, dorcas, 0.0, 8.0) == "b3a6c4"
+}
+
+// Returns a letter for each window: R if it's marked as returning, L if it's only lit, or else a
+// dot.
+fn windows(tab: BrowserTab) -> Text {
+  wait(4s)
+  List
+    .filled_by(30, id => {
+      (across, top) = (0.1 * F64(id % 10) - 0.45, 106.0 + 126.0 * F64(id / 10))
+      if color_at(tab, across, -38.0, top + 78.0) == pleased { return Text("R") }
+      if color_at(tab, across, -32.0, top + 24.0) == "1c1730" { "." } else { "L" }
+    })
+    .join("")
+}
+
+test "the windows say who is coming back, and at last there's one for all who ever stopped" {
+  set_time_limit(4m)
+  (nights, expected) = each(
+    (three_nights[..1], "RRRRRRRRRRRRRL................"),
+    (one_beat_into_night_two[..], "RRRRLLRRLRRRRRRR.............."),
+    (three_nights[..2], "RRRRRRRRRRRRRRRRRRRRR........."),
+    (three_nights[..], "LLLLLLLLLLLLLLLLLLLLLLLLLLLLL."),
+  )
+
+  tab = open_serial(nights: nights)
+  bow(tab)
+  expect windows(tab) == expected
 }
