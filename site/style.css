@@ -86,3 +86,9 @@ h1 { margin: 0; font-size: 1.55rem; font-style: italic; font-weight: 600; color:
   .figures dd { font-size: 1.15rem }
   .theater { aspect-ratio: 1.42 }
 }
+
+/* On a phone, upright or on its side, the windows need a tall picture (scene/night.stet). */
+@media (max-width: 44rem), (52rem < width <= 64rem) and (max-height: 30rem) {
+  .game.bowed { height: auto }
+  .bowed .theater { height: 37.5rem; aspect-ratio: auto }
+}

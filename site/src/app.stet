@@ -19,7 +19,12 @@ task return_to_street {
 }
 
 view Page() {
-  <main class="game" class.over={game.run.is_finished()} tabindex="-1">
+  <main
+    class="game"
+    class.bowed={game.corner.is_over}
+    class.over={game.run.is_finished()}
+    tabindex="-1"
+  >
     <header id="top">
       <h1>"For Those Just Joining Us"</h1>
       <Billing/>

@@ -8,48 +8,64 @@ import ./paint { Pen, at, block, brass, disc, glow, ink, line, paper, scatter, s
 import ./shot { Shot }
 import ./street
 
-const columns = 10
-const eaves = 92.0
-const story_height = 126.0
 const pane_height = 86.0
 const returning = "#b8f0c0"
 const walls: List<Text> = ["#4a2f4c", "#34345c", "#55383f", "#2c3e52", "#45305a"]
 
+// A phone has a tall picture, with smaller windows and room for names that can be read.
+table Terrace | columns: Int | eaves: F64 | story_height: F64 | scale: F64 | letters: F64 {
+  wide        | 10           | 92.0       | 126.0             | 1.0        | 11.5
+  tall        | 5            | 28.0       | 74.0              | 0.5        | 9.6
+}
+
+fn terrace_in(shot: Shot) -> Terrace {
+  if shot.is_tall() { :tall } else { :wide }
+}
+
 pub fn draw(pen: Pen, shot: Shot) {
-  street.draw_night_sky(pen, shot.width, eaves)
-  glow(pen, 0.35, shot.width * 0.8, 32.0, 70.0)
-  disc(pen, "#fff3d0", shot.width * 0.8, 32.0, 19.0)
-  column_width = shot.width / F64(columns)
-  for house in 0..columns / 2 {
-    at(
-      pen,
-      F64(house * 2) * column_width,
-      eaves,
-      1.0,
-      () => draw_house(pen, house, column_width * 2.0),
-    )
+  terrace = terrace_in(shot)
+  column_width = shot.width / F64(terrace.columns)
+
+  // The sky and the roofs shrink to fit above the eaves.
+  shrink = terrace.eaves / Terrace.wide.eaves
+  at(pen, 0.0, 0.0, shrink, () => draw_sky(pen, shot.width / shrink))
+  house_width = column_width * if terrace == :tall { 1.0 } else { 2.0 }
+  for house in 0..walls.size {
+    at(pen, F64(house) * house_width, terrace.eaves, shrink, () => {
+      draw_house(pen, house, house_width / shrink, street.height / shrink)
+    })
   }
 
   for id in 0..town_size {
-    x = (F64(id % columns) + 0.5) * column_width
-    y = eaves + 14.0 + F64(id / columns) * story_height
-    at(pen, x, y, 1.0, () => draw_window(pen, shot, id, min(column_width - 14.0, 76.0)))
+    x = (F64(id % terrace.columns) + 0.5) * column_width
+    y = terrace.eaves + 14.0 * terrace.scale + F64(id / terrace.columns) * terrace.story_height
+    width = min(column_width - 14.0 * terrace.scale, 76.0)
+    at(pen, x, y, terrace.scale, () => draw_window(pen, shot, id, min(width / terrace.scale, 84.0)))
+    at(pen, x, y, 1.0, () => draw_labels(pen, shot, id, width))
   }
 }
 
 // Returns the id of the listener whose window is at this point.
 pub fn listener_at(shot: Shot, x: F64, y: F64) -> Int? {
-  if y < eaves { return none }
+  terrace = terrace_in(shot)
+  (columns, down) = (terrace.columns, y - terrace.eaves)
+  if down < 0.0 { return none }
   column = (x / shot.width * F64(columns)).floor().to_int_clamped(0, columns - 1)
-  floor = ((y - eaves) / story_height).floor().to_int_clamped(0, town_size / columns - 1)
+  floor = (down / terrace.story_height).floor().to_int_clamped(0, town_size / columns - 1)
   id = floor * columns + column
   if id < shot.folk.size { id } else { none }
 }
 
-fn draw_house(pen: Pen, house: Int, width: F64) {
+fn draw_sky(pen: Pen, width: F64) {
+  street.draw_night_sky(pen, width, Terrace.wide.eaves)
+  glow(pen, 0.35, width * 0.8, 32.0, 70.0)
+  disc(pen, "#fff3d0", width * 0.8, 32.0, 19.0)
+}
+
+fn draw_house(pen: Pen, house: Int, width: F64, height: F64) {
   block(pen, "#1d172e", width * 0.72, -58.0, 16.0, 58.0)
-  block(pen, walls[house], 0.0, 0.0, width + 1.0, street.height)
-  block(pen, "rgb(10 6 24 / 0.3)", width - 3.0, 0.0, 4.0, street.height)
+  block(pen, walls[house], 0.0, 0.0, width + 1.0, height)
+  block(pen, "rgb(10 6 24 / 0.3)", width - 3.0, 0.0, 4.0, height)
   peak = -44.0 - 22.0 * scatter(house + 3)
   shape(pen, "#211a36", "M-4 2 {width / 2.0} {peak} {width + 4.0} 2z")
 }
@@ -72,33 +88,39 @@ fn draw_window(pen: Pen, shot: Shot, id: Int, width: F64) {
   draw_occupant(pen, listener, shot.clock() + 9.0 * scatter(id), is_selected)
   pen.restore()
   line(pen, if is_selected { paper } else { "#1d172e" }, 3.0, opening)
+}
 
-  block(
-    pen,
-    if is_selected { paper } else { "#1d172e" },
-    -half - 5.0,
-    pane_height,
-    width + 10.0,
-    20.0,
-    corner: 4.0,
-  )
-  write(
-    pen,
-    listener.person.name,
-    if is_selected { ink } else { paper },
-    11.5,
-    0.0,
-    pane_height + 10.0,
-    room: width + 4.0,
-  )
-  if listener.given() > 0 {
-    at(pen, half - 8.0, 2.0, 0.9, () => tag(pen, "{listener.given()}p", brass, 0.0, 0.0))
+// These have the same origin, and keep their size however small the window is.
+fn draw_labels(pen: Pen, shot: Shot, id: Int, width: F64) {
+  listener = shot.folk.get(id) else return
+  terrace = terrace_in(shot)
+  (sill, letters) = (pane_height * terrace.scale, terrace.letters)
+  (plate, lettering) = if shot.selected == id { (paper, ink) } else { ("#1d172e", paper) }
+  plate_width = width + 10.0 * terrace.scale
+  room = plate_width - 6.0 * terrace.scale
+
+  lines = lines_of(listener.person.name, terrace)
+  plate_height = if terrace == :tall { 24.0 } else { 20.0 }
+  block(pen, plate, -plate_width / 2.0, sill, plate_width, plate_height, corner: 4.0)
+  for i, words in lines {
+    y = sill + plate_height / 2.0 + 1.1 * letters * (F64(i) - F64(lines.size - 1) / 2.0)
+    write(pen, words, lettering, letters, 0.0, y, room: room)
   }
 
   if shot.coming_back.has(id) {
-    block(pen, returning, -half - 3.0, pane_height - 15.0, width + 6.0, 16.0, corner: 4.0)
-    write(pen, "returning", ink, 11.5, 0.0, pane_height - 7.5, room: width + 2.0)
+    band = 1.25 * letters
+    block(pen, returning, -plate_width / 2.0, sill - band, plate_width, band, corner: 4.0)
+    write(pen, "returning", ink, 0.92 * letters, 0.0, sill - band / 2.0 - 0.5, room: room)
   }
+
+  if listener.given() > 0 {
+    size = 0.9 * letters / Terrace.wide.letters
+    at(pen, width / 2.0 - 8.0, 2.0, size, () => tag(pen, "{listener.given()}p", brass, 0.0, 0.0))
+  }
+}
+
+fn lines_of(name: Str, terrace: Terrace) -> List<Str> {
+  if terrace == :tall { name.split(' ').list() } else { [name] }
 }
 
 // The one who's selected is telling their story, so their mouth moves.

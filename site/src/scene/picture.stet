@@ -13,18 +13,34 @@ import ./teller
 // After the bow, the street fades to black at this many seconds, and the windows fade in.
 const nightfall = 2.2
 const fade_seconds = 0.5
+const dark = "#14122e"
+
+// Until then, the street keeps this width, and is shrunk to fit the top of a tall picture.
+const phone_street = 682.0
 
 pub fn draw(pen: Pen, shot: Shot) {
-  if is_night(shot) { night.draw(pen, shot) } else { draw_corner(pen, shot) }
+  if is_night(shot) {
+    night.draw(pen, shot)
+  } else if shot.is_tall() {
+    shrink = shot.width / phone_street
+    at(pen, 0.0, 0.0, shrink, () => draw_corner(pen, Shot { ..shot, width: phone_street }))
+    block(pen, dark, 0.0, street.height * shrink, shot.width, street.height)
+  } else {
+    draw_corner(pen, shot)
+  }
+
   if shot.corner.is_over and not shot.is_still {
     darkness = 1.0 - (shot.stage.since_cue - nightfall).abs() / fade_seconds
-    faded(pen, darkness, () => block(pen, "#14122e", 0.0, 0.0, shot.width, street.height))
+    faded(pen, darkness, () => block(pen, dark, 0.0, 0.0, shot.width, street.height))
   }
 }
 
 // Returns the id of the listener who's drawn at this point.
 pub fn listener_at(shot: Shot, x: F64, y: F64) -> Int? {
-  if is_night(shot) { night.listener_at(shot, x, y) } else { crowd.listener_at(shot, x, y) }
+  if is_night(shot) { return night.listener_at(shot, x, y) }
+  if not shot.is_tall() { return crowd.listener_at(shot, x, y) }
+  shrink = shot.width / phone_street
+  crowd.listener_at(Shot { ..shot, width: phone_street }, x / shrink, y / shrink)
 }
 
 fn is_night(shot: Shot) -> Bool {

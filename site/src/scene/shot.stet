@@ -19,6 +19,9 @@ pub data Shot {
 
 pub fn Shot.x_of(self, spot: Spot) -> F64 { @width * (0.5 + spot.across) }
 
+// After the bow, style.css gives a phone a picture that's this narrow, for the windows.
+pub fn Shot.is_tall(self) -> Bool { @corner.is_over and @width < 560.0 }
+
 pub fn Shot.clock(self) -> F64 {
   if @is_still { 0.0 } else { @stage.clock }
 }

@@ -43,6 +43,7 @@ small { display: block; font-size: 0.72rem; font-weight: 400; line-height: 1.2; 
 }
 
 .choice > * { pointer-events: none }
+.hat small { text-wrap: balance }
 .choice small span { white-space: nowrap }
 .choice b { font-size: 0.88rem; font-weight: 600; line-height: 1.15 }
 .choice:hover:enabled { border-color: var(--thread, var(--brass)); background: var(--edge) }

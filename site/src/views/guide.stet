@@ -54,7 +54,7 @@ view SerialRules() {
       <b>"A regular"</b>
       " comes back because they're still waiting for an answer, and either ran out of time or "
       "stayed for the bow. They stop at the same point each night, and remember all that they've "
-      "heard. Nobody pays twice in a serial, so save some for tomorrow."
+      "heard. Those who've paid still come and count in the ring, but nobody pays twice."
     </p>
   </section>
 }

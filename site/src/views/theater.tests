@@ -1,7 +1,9 @@
 // These read pixels back from the canvas. Hobbs is the first to arrive, so he stands on the chalk
 // mark to the teller's left, and Old Kit is the fifth, at the ring's left end.
 import test_tabs { BrowserTab, css, wait }
-import ../helpers { bow, bow_early, label_of, open_corner, open_serial, six_beats, tell }
+import ../helpers {
+  bow, bow_early, label_of, open_corner, open_serial, six_beats, tap_picture, tell, text_of,
+}
 import ../rules/evening { Evening }
 import ../rules/helpers as rule_helpers { one_beat_into_night_two, random_telling, three_nights }
 import ../rules/listener { Reaction }
@@ -247,4 +249,33 @@ test "the windows say who is coming back, and at last there's one for all who ev
   tab = open_serial(nights: nights)
   bow(tab)
   expect windows(tab) == expected
+}
+
+test "on a phone the windows are five across, with large names, and each opens its own story" {
+  set_time_limit(120s)
+  (width, height) = each((320, 640), (390, 800), (667, 375), (844, 390))
+  tab = open_corner()
+  tab.resize(width, height, pixel_ratio: 2.0)
+  tell(tab, six_beats)
+  bow_early(tab)
+  tell(tab, ["Back to everyone"])
+  wait(4s)
+
+  // Hobbs's H is eight pixels high or more, where it was about five.
+  box = tab.bounding_box(css("canvas"))
+  is_inked = List.filled_by(24, down => {
+    List
+      .filled_by(16, right => color_at(tab, -0.4, 0.5 * F64(right) - 17.0, 78.5 + F64(down)))
+      .any(color => color > "b0")
+  })
+
+  expect F64(is_inked.count(row => row)) * box.height / 480.0 >= 8.0
+  for (across, y, name) in [
+    (0.4, 60.0, "Old Kit"), (-0.4, 134.0, "Lady Maud"), (0.2, 208.0, "Bess"),
+  ] {
+    // This scrolls back up from the last card.
+    tab.hover(css("h1"))
+    tap_picture(tab, across, y)
+    expect text_of(tab, ".listener h2") == name
+  }
 }
