@@ -1,8 +1,9 @@
 import test_tabs { BrowserTab, css, wait }
 import ./helpers {
-  all_that_shows, bow_early, figures, label_of, open_corner, six_beats, tap_picture, tell, text_of,
+  all_that_shows, bow_early, figures, label_of, open_corner, open_serial, six_beats, tap_picture,
+  tell, text_of,
 }
-import ./rules/helpers as rule_helpers { random_telling }
+import ./rules/helpers as rule_helpers { one_beat_into_night_two, random_telling }
 
 with test_tabs
 
@@ -116,4 +117,9 @@ test "a crowd number that makes no sense still brings a crowd" {
 test "nothing that's clicked at random breaks the page" {
   set_time_limit(120s)
   open_corner().run_random_steps(60)
+}
+
+test "nor does anything that's clicked at random in the middle of a serial" {
+  set_time_limit(120s)
+  open_serial(nights: one_beat_into_night_two).run_random_steps(60)
 }

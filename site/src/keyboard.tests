@@ -1,5 +1,5 @@
 import test_tabs { wait }
-import ./helpers { bell_twice_recapped, figures, label_of, open_corner, tell }
+import ./helpers { bell_twice_recapped, figures, label_of, open_corner, tell, text_of }
 import ./rules/evening { Evening }
 import ./rules/helpers as rule_helpers { all_moves, random_telling }
 import ./rules/tale { Move }
@@ -70,4 +70,32 @@ test "Tab goes on from the same place when an evening ends, and when another beg
   expect figures(tab)[0] == "16"
   tab.press("tab")
   expect tab.is_focused("Open the widow's supper")
+}
+
+test "a serial can be begun, left, continued and told to its end with the keyboard alone" {
+  set_time_limit(120s)
+  tab = open_corner()
+  for label in ["Tell it as a serial", "Leave the serial", "Continue the serial"] {
+    tab.press("tab")
+    expect tab.is_focused(label)
+    tab.press("enter")
+    tab.press("enter")
+    wait(600ms)
+  }
+
+  for night in 1..=3 {
+    expect text_of(tab, ".billing b") == "Night {night} of 3" and figures(tab)[0] == "10"
+    tab.press_in("Take a bow", "enter")
+    tab.press_in("End it", "enter")
+    wait(600ms)
+    tab.press("tab")
+    if night == 3 { break }
+    expect tab.is_focused("Begin night {night + 1}")
+    tab.press("enter")
+    tab.press("enter")
+    tab.press("tab")
+    expect tab.is_focused("Open the widow's supper")
+  }
+
+  expect tab.is_focused("Tell The Night the Sea Went Out")
 }

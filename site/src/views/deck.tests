@@ -1,6 +1,6 @@
 import test_tabs { BoundingBox, BrowserTab, css, wait }
 import ../helpers {
-  bell_twice_recapped, bow_early, figures, hints_on, label_of, open_corner, six_beats, tell,
+  bell_twice_recapped, bow, bow_early, figures, hints_on, label_of, open_corner, six_beats, tell,
   text_of,
 }
 import ../rules/helpers as rule_helpers { random_telling }
@@ -153,6 +153,40 @@ test "all that the buttons say fits, with every mystery open in the tale with th
     expect not tab.overflows_horizontally(css("html"))
     expect_each_inside(tab, ".choice", ".deck article")
     expect_each_inside(tab, ".choice :is(b, small, span)", ".choice")
+  }
+}
+
+fn expect_it_all_fits(tab: BrowserTab) {
+  for width in [320, 390, 705, 833, 1000, 1121, 1233, 1280] {
+    tab.resize(width, 800)
+    expect not tab.overflows_horizontally(css("html"))
+    expect_each_inside(tab, ".billing > *", "#top")
+    expect_each_inside(tab, ".choices button", ".choices")
+    expect_each_inside(tab, ".choices button :is(b, small, span)", ".choices button")
+  }
+
+  view = BoundingBox { x: 0.0, y: 0.0, width: 1280.0, height: 800.0 }
+  expect tab.bounding_boxes(css(":is(.choices, .billing) button"))
+    .all(button => holds(view, button))
+}
+
+test "a serial fits too, with every mystery open, between its nights and at its ending" {
+  set_time_limit(4m)
+  tab = open_corner(address: "/?crowd=9999")
+  tab.store(:local, "serial", `{"book":"palace","seed":9999}`)
+  wait(600ms)
+  expect tab.is_visible("Continue the serial") and tab.is_visible("Tell it as a serial")
+  expect_it_all_fits(tab)
+
+  tell(tab, ["Continue the serial"])
+  street = tab.bounding_box(css("canvas"))
+  tell(tab, tab.texts(css(".mystery h2")).map(heading => "Open {heading.lower_ascii()}"))
+  for night in 1..=3 {
+    expect_it_all_fits(tab)
+    expect tab.bounding_box(css("canvas")) == street
+    bow(tab)
+    expect_it_all_fits(tab)
+    if night < 3 { tell(tab, ["Begin night {night + 1}"]) }
   }
 }
 
