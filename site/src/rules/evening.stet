@@ -68,7 +68,12 @@ pub fn Evening.new(seed: Int) -> Evening {
   rng.shuffle(edit group_sizes)
 
   var due_after = List<Size>.filled(early_comers, 0)
-  for at, size in group_sizes { due_after.grow_by(size, at + 1) }
+  for at, size in group_sizes {
+    invariant due_after.size == early_comers + group_sizes[..at].sum()
+
+    due_after.grow_by(size, at + 1)
+  }
+
   Evening.at(Corner(), List.filled_by(town_size, at => Listener(town[at], due_after[at])))
 }
 
@@ -133,6 +138,10 @@ pub fn Evening.play(edit self, move: Move) -> Beat? {
   claim terminates
   claim result == (old @corner).beat_for(move)
   claim if result is none { self == old self }
+  claim if result is not none {
+    gone_from(@corner.crowd) == gone_from(@corner.crowd[..old @corner.crowd.size])
+  }
+
   claim @corner.gifts.starts_with(old @corner.gifts)
   claim @corner.hat == old @corner.hat + if result == :hat { (old @corner).on_offer() } else { 0 }
 

@@ -1,5 +1,5 @@
 // What a move did to the crowd, or would do.
-import ./corner { Corner, Gift, after_beat, gone_from }
+import ./corner { Corner, Gift, gone_from }
 import ./evening { Evening, after_move }
 import ./listener { Listener, Reaction }
 import ./tale { Beat, Move }
@@ -93,7 +93,7 @@ pub fn forecast(evening: Evening, move: Move) -> Report? {
   claim result?.beat == corner.beat_for(move)
   claim if result is some(report) and report.beat is some(beat) {
     every id, listener in corner.crowd {
-      is_right_about(report, id, beat, listener, after_beat(listener, beat))
+      is_right_about(report, id, beat, listener, after_move(evening, move).corner.crowd[id])
     }
   }
 
