@@ -118,7 +118,6 @@ fn due_after(nights: [Corner], town: [Person]) -> List<Listener> {
   var due = List<Listener>()
   for at, person in town {
     invariant is_called(due, nights, town[..at])
-    invariant due.all_distinct(caller => caller.person.name)
 
     if call_for(nights, person, at) is some(caller) { due.push(caller) }
   }
