@@ -69,10 +69,10 @@ test "three nights are told to strangers and regulars, and judged by the leanest
   expect tab.texts(css(".hats li")) == [
     "Night 1: 40p buys a bowl of soup.",
     "Night 2: 38p buys a bowl of soup.",
-    "Night 3: 43p buys a bowl of soup.",
+    "Night 3: 45p buys a bowl of soup.",
   ]
 
-  expect text_of(tab, ".tally").starts_with("That's 121p in all. 29 stopped,")
+  expect text_of(tab, ".tally").starts_with("That's 123p in all. 29 stopped,")
   expect text_of(tab, ".best") == "Your best hat: 0p | Your best leanest night: 38p"
   expect tab.texts(css(".book small"))[0] == "4 of 15 answers found"
 }

@@ -164,7 +164,14 @@ pub fn Corner.play(edit self, move: Move) -> Beat? {
   beat = try @beat_for(move)
   if beat == :hat { @collect() }
   _ = @tale.tell(move)
-  for edit listener in @crowd { listener.hear(beat) }
+  for giver in 0..@crowd.size {
+    if not @crowd[giver].is_present() { continue }
+    @crowd[giver].hear(beat)
+    pence = @crowd[giver].toss()
+    if pence > 0 { @gifts.push(Gift { giver, pence }) }
+    @hat += pence
+  }
+
   beat
 }
 

@@ -59,6 +59,26 @@ test "a bow with no ring takes nothing, and nothing can follow a bow" {
   expect corner.hat == 0 and corner.play(:open(:gold)) is none
 }
 
+test "a toss needs no ring and no beat of its own, and isn't made again on a later beat" {
+  var corner = corner_with(2)
+  play_all(edit corner, [:open(:love), :recap(:love), :recap(:love), :resolve(:love)])
+  expect (corner.hat, corner.ring(), corner.beats_left()) == (4, 0, 12)
+  play_all(edit corner, [:open(:gold), :resolve(:gold)])
+  corner.bow()
+  expect corner.gifts == [Gift { giver: 0, pence: 2 }, Gift { giver: 1, pence: 2 }]
+}
+
+test "someone who has paid tosses nothing, but someone who let the hat go by does" {
+  var corner = corner_with(6)
+  play_all(edit corner, [:open(:love), :resolve(:love)])
+  add_someone(edit corner)
+  play_all(edit corner, [:open(:crime), :pass_hat])
+  expect corner.hat == 6
+  play_all(edit corner, [:recap(:crime), :resolve(:crime)])
+  expect corner.crowd.all(listener => listener.departure() == :satisfied)
+  expect corner.hat == 8 and corner.gifts[6..] == [Gift { giver: 6, pence: 2 }]
+}
+
 test "there are sixteen beats" {
   var corner = corner_with(0)
   play_all(edit corner, [Move.open(:love)] + List.filled(15, Move.recap(:love)))

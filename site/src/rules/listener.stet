@@ -9,6 +9,9 @@ const first_curiosity = 5
 // One more question than this is too many to keep straight.
 const most_questions = 3
 
+// Someone who has their answer and leaves tosses this many pence into the hat.
+pub const parting_gift = 2
+
 pub type Curiosity = Int where 0 <= it <= most_curiosity
 
 // How a beat strikes someone, and what that does to their curiosity and their confusion.
@@ -288,4 +291,16 @@ pub fn Listener.pay(edit self) -> Size {
   gift = @offer()
   @paid += gift
   gift
+}
+
+// Returns what they toss into the hat as they go. Nobody pays twice, so that's nothing if they've
+// already paid.
+pub fn Listener.toss(edit self) -> Size {
+  spec has_paid = old @paid > 0 or old @paid_earlier > 0
+  claim result == if (old self).departure() == :satisfied and not has_paid { 2 } else { 0 }
+  claim self == Listener { ..old self, paid: old @paid + result }
+
+  if @departure() != :satisfied or @given() > 0 { return 0 }
+  @paid = parting_gift
+  parting_gift
 }

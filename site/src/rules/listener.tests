@@ -92,6 +92,30 @@ test "someone who has paid gives no more, but someone who gave nothing may" {
   expect listener.pay() == 0 and listener.paid == 1
 }
 
+test "someone who had their answer tosses 2p once, whatever their clues, fancy or confusion" {
+  treasure: List<Beat> = [:opening(:gold), clue(:gold, 0), clue(:gold, 1)]
+  var listener = each(
+    satisfied_but_puzzled(),
+    having_heard(treasure + List.filled(4, Beat.recap(:gold)) + [answer(:gold, 2)], trade: :child),
+  )
+
+  expect listener.toss() == 2 and listener.toss() == 0 and listener.given() == 2
+}
+
+test "nobody else tosses anything, even on a beat that thrills them" {
+  two: List<Beat> = [:opening(:love), :opening(:crime)] + List.filled(4, Beat.hat)
+  told: List<Beat> = [:opening(:love), clue(:love, 0), clue(:love, 1), :recap(:love)]
+  muddle: List<Beat> = [:opening(:gold), clue(:love, 0), answer(:love, 1)]
+  var listener = each(
+    having_heard([:opening(:love), answer(:love, 0)]),
+    having_heard(two + [answer(:love, 0)]),
+    having_heard(told + [answer(:love, 2)], trade: :banker),
+    having_heard(muddle, trade: :banker),
+  )
+
+  expect listener.toss() == 0 and listener.given() == 0
+}
+
 test "someone would come back if they're waiting, and either ran out of time or are still here" {
   gripping: List<Beat> = [:opening(:love), clue(:love, 0), clue(:love, 1), :opening(:gold)]
   expect having_heard(gripping).would_come_back()

@@ -66,6 +66,7 @@ fn Mind.hear(edit self, beat: Beat) -> Text {
   @curiosity = @curiosity.clamp(0, 10)
   @confusion = max(0, @confusion + confusion)
   @last_felt = word
+  if @reason() == "had their answer and left" and @paid == 0 { @paid = 2 }
   word
 }
 
@@ -98,6 +99,7 @@ fn compare_move(edit evening: Evening, edit minds: List<Mind>, due: [Mind], told
   beat = evening.play(move) else panic("that move is allowed")
 
   were_here = minds.count(mind => mind.is_here())
+  paid_before = minds.sum(mind => mind.paid)
   var words = List<Text>()
   for edit mind in minds {
     if beat == :hat { mind.meet_hat() }
@@ -110,6 +112,7 @@ fn compare_move(edit evening: Evening, edit minds: List<Mind>, due: [Mind], told
   }
 
   expect forecast.leavers.size == were_here - minds.count(mind => mind.is_here())
+  expect forecast.takings() == minds.sum(mind => mind.paid) - paid_before
   minds += due.filter(mind => mind.stops_after == told + 1)
   expect forecast.on_offer == if is_ring(minds) { some(minds.sum(would_give)) } else { none }
   expect_alike(evening, minds)
@@ -155,6 +158,24 @@ test "whole evenings go as a plain model says" (seed: Int) { _ = compare(seed) }
 
 test "most of the evenings that are compared have money in the hat" {
   expect List.filled_by(40, seed => compare(seed)).count(hat => hat > 0) > 20
+}
+
+test "many of the evenings that are compared have a toss, and a leaver who had already paid" {
+  var tosses = 0, paid_already = 0
+  for seed in 0..100 {
+    var evening = Evening(seed)
+    for move in random_telling(seed) {
+      before = copy evening.corner.crowd
+      _ = evening.play(move)
+      for id, listener in before {
+        if not listener.is_present() { continue }
+        if evening.corner.crowd[id].departure() != :satisfied { continue }
+        if listener.paid == 0 { tosses += 1 } else { paid_already += 1 }
+      }
+    }
+  }
+
+  expect tosses >= 50 and paid_already >= 10
 }
 
 // Takes a serial night's strangers from the front of the line.

@@ -28,10 +28,18 @@ test "regulars stop when they did before, ahead of the strangers" {
 test "each night's hat has just that night's gifts, and the leanest is the verdict" {
   run = after_bowing(serial_after(three_nights))
   expect gifts(run.past[1]) == "Hafiz 5, Tam 8, Nell 3, Tuckett 10, Lady Ottilie 6, Sister Clare 6"
-  expect run.hats() == [40, 38, 43] and run.leanest() == 38
+  expect run.hats() == [40, 38, 45] and run.leanest() == 38
   expect run.is_finished() and run.returning().is_empty()
   expect run.folk().size == 29 and not names(run.folk()).contains("Pip")
   expect names(run.folk()).contains("Bess") and names(run.folk()).contains("Sister Clare")
+}
+
+test "regulars who paid on an earlier night have their answer and leave without tossing" {
+  corner = serial_after(three_nights).evening.corner
+  satisfied = corner.crowd.filter(listener => listener.departure() == :satisfied)
+  expect names(satisfied) == "Lady Zenobia, Sister Agnes, Nell"
+  expect satisfied.map(listener => listener.paid_earlier) == [0, 3, 3]
+  expect gifts(corner) == "Lady Zenobia 2" and corner.hat == 2
 }
 
 test "after an early bow, a regular who wasn't due tries again, and a stranger never comes" {

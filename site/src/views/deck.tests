@@ -76,7 +76,7 @@ test "Resolve doesn't count the offers of those whom it would thrill and send ho
   expect hints_on(tab, "Resolve the stolen bell") == "7 thrilled, 3 baffled, 2 go, then 8p on offer"
   tell(tab, ["Resolve the stolen bell"])
   bow_early(tab)
-  expect figures(tab)[2] == "8p"
+  expect figures(tab)[2] == "12p"
 }
 
 test "Resolve says when it would leave no ring" {

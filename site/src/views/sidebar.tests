@@ -62,7 +62,7 @@ test "someone who's thrilled, and has nothing left to wait for, had their answer
   bow_early(tab)
   tell(tab, ["Back to everyone", "Dorcas"])
   expect text_of(tab, ".summary")
-    == "Heard beats 1 to 4, and had their answer and left. Gave nothing, from a purse of 12p."
+    == "Heard beats 1 to 4, and had their answer and left. Gave 2p, from a purse of 12p."
   expect text_of(tab, ".story p:last-child")
     == "That was all I'd wanted to know, so I came home happy."
 }
