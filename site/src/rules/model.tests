@@ -112,7 +112,8 @@ fn compare_move(edit evening: Evening, edit minds: List<Mind>, due: [Mind], told
   }
 
   expect forecast.leavers.size == were_here - minds.count(mind => mind.is_here())
-  expect forecast.takings() == minds.sum(mind => mind.paid) - paid_before
+  given = minds.sum(mind => mind.paid) - paid_before
+  expect forecast.takings() == given and forecast.tossed() == if beat == :hat { 0 } else { given }
   minds += due.filter(mind => mind.stops_after == told + 1)
   expect forecast.on_offer == if is_ring(minds) { some(minds.sum(would_give)) } else { none }
   expect_alike(evening, minds)

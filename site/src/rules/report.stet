@@ -125,3 +125,8 @@ pub fn Report.tally(self) -> List<(Reaction, Int)> {
 }
 
 pub fn Report.takings(self) -> Int { @gifts.sum(gift => gift.pence) }
+
+// Counts only what leavers tossed, and so nothing that was given to a passing hat or at the bow.
+pub fn Report.tossed(self) -> Int {
+  if @beat is some(:answer(_)) { @takings() } else { 0 }
+}

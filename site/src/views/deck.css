@@ -66,6 +66,9 @@ small { display: block; font-size: 0.72rem; font-weight: 400; line-height: 1.2; 
   .choice { padding-inline: 0.15rem }
   .open .choice { display: flex; flex: 1; gap: 0.1rem; text-align: center }
   .open .choice:last-child { flex: 1.6 }
+
+  /* A toss may take a line of its own, so the number who'd go stays beside the verb. */
+  .open .choice.tossing { display: grid; grid-template-columns: auto auto; justify-items: center }
   .truth { font-size: 0.88rem }
 }
 

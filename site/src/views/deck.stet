@@ -77,7 +77,7 @@ view MoveButton(verb: Str, move: Move, hint: Text?, ...button) {
   live forecast = report.forecast(game.evening, move)
   live leaving = if @forecast is some(forecast) { commentary.leaving(forecast) } else { none }
   live afterward = if move is :resolve(_) {
-    @forecast.map(commentary.offer_afterward)
+    @forecast.map(commentary.money_afterward)
   } else {
     none
   }
@@ -92,6 +92,7 @@ view MoveButton(verb: Str, move: Move, hint: Text?, ...button) {
 
   <button
     class="choice"
+    class.tossing={@forecast is some(forecast) and forecast.tossed() > 0}
     aria-description={[hint, @leaving, @afterward].filter_map(part => part).join(", ")}
     disabled={@forecast is none}
     on.click={press()}
@@ -102,16 +103,17 @@ view MoveButton(verb: Str, move: Move, hint: Text?, ...button) {
     ...
   >
     <b>{verb}</b>
-    if hint is some(words) {
-      <small>
-        for i, part in words.split_text(", ").list() key i {
-          if i > 0 { ", " } <span>{part}</span>
-        }
-      </small>
-    }
+    if hint is some(words) { <small><Phrases words={words}/></small> }
     if @leaving is some(words) { <small class="leaving">{words}</small> }
-    if @afterward is some(words) { <small class="afterward">{words}</small> }
+    if @afterward is some(words) { <small class="afterward"><Phrases words={words}/></small> }
   </button>
+}
+
+// A line may break only at a comma.
+view Phrases(words: Str) {
+  for i, part in words.split_text(", ").list() key i {
+    if i > 0 { ", " } <span>{part}</span>
+  }
 }
 
 view HatCard() {

@@ -73,7 +73,8 @@ test "each button says how many would go, and Resolve says what would then be on
 test "Resolve doesn't count the offers of those whom it would thrill and send home" {
   tab = open_corner()
   tell(tab, bell_twice_recapped)
-  expect hints_on(tab, "Resolve the stolen bell") == "7 thrilled, 3 baffled, 2 go, then 8p on offer"
+  expect hints_on(tab, "Resolve the stolen bell")
+    == "7 thrilled, 3 baffled, 2 go, 4p tossed, then 8p on offer"
   tell(tab, ["Resolve the stolen bell"])
   bow_early(tab)
   expect figures(tab)[2] == "12p"
@@ -93,6 +94,10 @@ fn here_now(tab: BrowserTab) -> List<Text> {
   tab.texts(css(".people:first-of-type .name"))
 }
 
+fn hat_in(tab: BrowserTab) -> Int {
+  figures(tab)[2].strip_suffix("p")?.to_int() else panic("the hat is in pence")
+}
+
 test "through whole evenings, what a button warns of is just what pressing it does" {
   set_time_limit(4m)
   seed = each(1, 2, 3)
@@ -100,7 +105,7 @@ test "through whole evenings, what a button warns of is just what pressing it do
   tab.click("The crowd")
   for move in random_telling(seed) {
     hints = hints_on(tab, label_of(move)).split_text(", ").list().map(hint => Text(hint))
-    before = here_now(tab)
+    (before, hat_before) = (here_now(tab), hat_in(tab))
     tell(tab, [label_of(move)])
     after = here_now(tab)
 
@@ -110,12 +115,15 @@ test "through whole evenings, what a button warns of is just what pressing it do
       gone => ["{gone} go"]
     }
 
+    gain = hat_in(tab) - hat_before
+    if move != :pass_hat and gain != 0 { happened.push("{gain}p tossed") }
     if move is :resolve(_) {
       collected = hints_on(tab, "Take a bow").strip_prefix("end, and collect ")
       happened.push(collected.map(pence => "then {pence} on offer") else "then no ring")
     }
 
-    expect hints.filter(hint => hint.contains(" go") or hint.starts_with("then")) == happened
+    expect hints.filter(hint => [" go", " tossed", "then "].any(word => hint.contains(word)))
+      == happened
   }
 }
 
@@ -168,6 +176,36 @@ fn expect_it_all_fits(tab: BrowserTab) {
   view = BoundingBox { x: 0.0, y: 0.0, width: 1280.0, height: 800.0 }
   expect tab.bounding_boxes(css(":is(.choices, .billing) button"))
     .all(button => holds(view, button))
+}
+
+test "a long toss fits on Resolve and in the caption, and the street keeps its size" {
+  set_time_limit(120s)
+  tab = open_corner(address: "/?crowd=28")
+  saved = tab.stored(:session, "evening") else panic("an evening is saved as it begins")
+  tab.store(:session, "evening", saved.replace("saltmarrow", "palace"))
+  tab.reload()
+  streets = street_at_each_width(tab)
+  (cake, turnips) = ("the poisoned cake", "the gardener's turnips")
+  (goose, door) = ("the goose on the throne", "the nine hundredth door")
+  tell(tab, [
+    "Open {cake}", "Open {turnips}", "Recap {turnips}", "Open {goose}", "Open {door}",
+    "Recap {cake}", "Resolve {goose}", "Resolve {cake}", "Recap {door}", "Recap {door}",
+  ])
+
+  // This was the longest in six thousand random evenings.
+  expect hints_on(tab, "Resolve {door}").ends_with("9 go, 10p tossed, then 13p on offer")
+  expect_it_all_fits(tab)
+  expect street_at_each_width(tab) == streets
+  tell(tab, ["Resolve {door}"])
+  expect text_of(tab, ".outcome").ends_with("10p was tossed into the hat.")
+  expect_it_all_fits(tab)
+}
+
+fn street_at_each_width(tab: BrowserTab) -> List<BoundingBox> {
+  [900, 1233, 1280].map(width => {
+    tab.resize(width, 800)
+    tab.bounding_box(css("canvas"))
+  })
 }
 
 test "a serial fits too, with every mystery open, between its nights and at its ending" {

@@ -57,7 +57,8 @@ test "someone who's thrilled, and has nothing left to wait for, had their answer
   tab = open_corner()
   tell(tab, bell_twice_recapped + ["Resolve the stolen bell"])
   expect text_of(tab, ".outcome")
-    == "7 thrilled, 3 baffled. Dorcas and Mr. Pomfret had their answer and left."
+    == "7 thrilled, 3 baffled. Dorcas and Mr. Pomfret had their answer and left. "
+      + "4p was tossed into the hat."
 
   bow_early(tab)
   tell(tab, ["Back to everyone", "Dorcas"])

@@ -26,8 +26,10 @@ pub fn leaving(forecast: Report) -> Text? {
   }
 }
 
-pub fn offer_afterward(forecast: Report) -> Text {
-  if forecast.on_offer is some(pence) { "then {pence}p on offer" } else { "then no ring" }
+// For example, "4p tossed, then 8p on offer".
+pub fn money_afterward(forecast: Report) -> Text {
+  offer = if forecast.on_offer is some(pence) { "then {pence}p on offer" } else { "then no ring" }
+  if forecast.tossed() > 0 { "{forecast.tossed()}p tossed, {offer}" } else { offer }
 }
 
 pub fn outcome(corner: Corner, report: Report) -> Text {
@@ -43,6 +45,10 @@ pub fn outcome(corner: Corner, report: Report) -> Text {
     names = leavers.map(id => corner.crowd[id].person.name)
     who = if names.size > 2 { "{names.size} people" } else { listed(names) }
     sentences.push("{who} {how_they_left(departure)}.")
+  }
+
+  if report.tossed() > 0 {
+    sentences.push("{report.tossed()}p was tossed into the hat.")
   }
 
   if not corner.has_more_to_tell() {

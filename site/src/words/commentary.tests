@@ -30,8 +30,21 @@ test "the caption, the listener's card and their story all give the true reason 
   }
 
   expect corner.crowd[0].departure() == departure
-  expect outcome(corner, latest).ends_with("Ada 0 {reason}.")
+  toss = if departure == :satisfied { " 2p was tossed into the hat." } else { "" }
+  expect outcome(corner, latest).ends_with("Ada 0 {reason}.{toss}")
   expect visit(corner, 0).contains(", and {reason}.")
   story = hearsay.retell(saltmarrow.words, corner.crowd[0])
   expect story[story.size - 1].text.starts_with(parting)
+}
+
+test "the caption gives a toss on the last beat before it points to the bow" {
+  var corner = Corner()
+  for move in [Move.open(:gold)] + List.filled(11, Move.recap(:gold)) { _ = corner.play(move) }
+  add_someone(edit corner)
+  for move in moves_that_bring(:satisfied)[..3] { _ = corner.play(move) }
+  before = copy corner
+  _ = corner.play(:resolve(:love))
+  expect outcome(corner, report.between(before, corner))
+    == "1 thrilled. Ada 0 had their answer and left. 2p was tossed into the hat. "
+      + "The light has gone, so take your bow."
 }
