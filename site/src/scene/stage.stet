@@ -43,6 +43,12 @@ pub fn Stage.cue(edit self, corner: Corner) {
     goal = @places.get(actor.id)?.spot() else exit_near(actor.goal)
     if goal != actor.goal and actor.spot == actor.goal { actor.delay = reaction_seconds }
     actor.goal = goal
+
+    // Even someone who was on the move stands still to toss their coins.
+    if corner.crowd[actor.id].departure() == :satisfied {
+      actor.delay = reaction_seconds
+      actor.heading = 0.0
+    }
   }
 
   for id, place in @places {

@@ -1,4 +1,5 @@
 import ../rules/evening { Evening }
+import ../rules/helpers { random_telling }
 import ../rules/tale { Move }
 
 test "however fast the beats come, the stage ends up showing just those who are present" (
@@ -18,4 +19,27 @@ test "however fast the beats come, the stage ends up showing just those who are 
   }
 
   for actor in stage.actors { expect stage.places.get(actor.id)?.spot() == actor.spot }
+}
+
+// A coin is drawn from its giver, so it would vanish in the air if they'd gone.
+test "however fast the beats come, whoever tosses a coin stays until it has landed" {
+  tenths = each(1, 6, 12, 20)
+  for seed in 0..60 {
+    var evening = Evening(seed)
+    var stage = Stage(evening.corner)
+    for move in random_telling(seed) {
+      given = evening.corner.gifts.size
+      _ = evening.play(move)
+      stage.cue(evening.corner)
+      if move is :resolve(_) {
+        var later = copy stage
+        later.advance(1.39)
+        for gift in evening.corner.gifts[given..] {
+          expect later.actors.any(actor => actor.id == gift.giver)
+        }
+      }
+
+      for _ in 0..tenths { stage.advance(0.1) }
+    }
+  }
 }

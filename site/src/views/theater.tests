@@ -2,7 +2,8 @@
 // mark to the teller's left, and Old Kit is the fifth, at the ring's left end.
 import test_tabs { BrowserTab, css, wait }
 import ../helpers {
-  bow, bow_early, label_of, open_corner, open_serial, six_beats, tap_picture, tell, text_of,
+  bell_twice_recapped, bow, bow_early, label_of, open_corner, open_serial, six_beats, tap_picture,
+  tell, text_of,
 }
 import ../rules/evening { Evening }
 import ../rules/helpers as rule_helpers { one_beat_into_night_two, random_telling, three_nights }
@@ -181,6 +182,39 @@ test "the hat is empty until it has been passed" {
   tell(tab, ["Pass the hat"])
   wait(2s)
   expect color_at(tab, 0.0, 66.0, 453.0) != "120c1a"
+}
+
+// This looks down a line between Dorcas's chalk mark and the hat.
+fn is_coin_in_the_air(tab: BrowserTab) -> Bool {
+  List.filled_by(40, down => color_at(tab, 0.0, 88.0, 310.0 + 2.0 * F64(down))).has(brass)
+}
+
+test "tossed coins fly into the hat, and their givers have a price on their windows" {
+  set_time_limit(120s)
+  tab = open_corner()
+  tell(tab, bell_twice_recapped)
+  wait(5s)
+  expect not has_coin_in_hat(tab) and not is_coin_in_the_air(tab)
+  tab.set_frame_rate(20)
+  tab.click("Resolve the stolen bell")
+  var is_seen = false
+  for _ in 0..28 {
+    wait(50ms)
+    is_seen = is_seen or is_coin_in_the_air(tab)
+  }
+
+  expect is_seen
+  wait(2s)
+  expect has_coin_in_hat(tab) and not is_coin_in_the_air(tab)
+
+  // Dorcas has the second window, and the twelfth to stop gave nothing.
+  bow_early(tab)
+  wait(4s)
+  expect color_at(tab, -0.35, 30.0, 101.0) == brass and color_at(tab, -0.35, 30.0, 227.0) != brass
+}
+
+fn has_coin_in_hat(tab: BrowserTab) -> Bool {
+  List.filled_by(13, step => color_at(tab, 0.0, 54.0 + 2.0 * F64(step), 454.0)).has(brass)
 }
 
 test "the chalk marks turn gold when the sixth listener joins the ring" {
