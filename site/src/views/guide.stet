@@ -1,6 +1,7 @@
 import icons { Icon }
 import ../game
 import ../rules/corner { Format, ring_size }
+import ../rules/listener { parting_gift }
 import ./sign { Sign, Star }
 
 pub view Guide() {
@@ -23,7 +24,8 @@ pub view Guide() {
     <dt>"Pass the hat"</dt>
     <dd>
       "once you have a ring of {ring_size}. It takes a beat, and each person pays only once. "
-      "People who leave before it comes pay nothing."
+      "Whoever has their answer and leaves before paying tosses in {parting_gift}p, ring or no "
+      "ring. Other leavers pay nothing."
     </dd>
   </dl>
   <ul>

@@ -68,9 +68,12 @@ test "someone who's thrilled, and has nothing left to wait for, had their answer
     == "That was all I'd wanted to know, so I came home happy."
 }
 
-test "the guide says that leavers pay nothing, and what an empty bubble means" {
+test "the guide says which leavers pay, and what an empty bubble means" {
   tab = open_corner()
-  expect text_of(tab, ".pane dd").contains("People who leave before it comes pay nothing.")
+  expect text_of(tab, ".pane dd").ends_with(
+    "Whoever has their answer and leaves before paying tosses in 2p, ring or no ring. "
+      + "Other leavers pay nothing."
+  )
   expect text_of(tab, ".pane li:has(.idle)") == "… Waiting for nothing, so they'll drift off."
 }
 
