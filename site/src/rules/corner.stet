@@ -1,5 +1,5 @@
 // The street corner: the tale so far, everyone who has stopped to hear it tonight, and the hat.
-import ./listener { Listener, has_same_past }
+import ./listener { Listener, gives_only_a_toss, has_same_past }
 import ./tale { Beat, Move, Tale, Thread }
 
 // A tale is told over this many nights at most, and the light goes after this many beats of each.
@@ -53,8 +53,14 @@ pub type Corner {
   claim every pub method {
     @gifts.size >= old @gifts.size and @gifts[..old @gifts.size] == old @gifts
   }
-  // Only a ring is asked for money, and nothing is told or given after the bow.
-  claim every pub method { @hat == old @hat or old @ring() >= 6 }
+  // Only a ring is asked for money, so without one nothing is given but what's tossed.
+  claim every pub method {
+    old @ring() >= 6 or every id, before in old @crowd { gives_only_a_toss(before, @crowd[id]) }
+  }
+  claim every pub method {
+    every id in old @crowd.size..@crowd.size { @crowd[id].paid == 0 }
+  }
+  // Nothing is told or given after the bow.
   claim every pub method {
     if old @is_over { @is_over and @tale == old @tale and @hat == old @hat }
   }
@@ -153,7 +159,13 @@ pub fn Corner.play(edit self, move: Move) -> Beat? {
   claim if result is none { self == old self }
   claim if result is some(beat) { @tale.beats == old @tale.beats + [beat] and not @is_over }
   claim if result == :hat { old @ring() >= ring_size }
-  claim @hat == old @hat + if result == :hat { (old self).on_offer() } else { 0 }
+  claim if result is not some(:answer(_)) {
+    @hat == old @hat + if result == :hat { (old self).on_offer() } else { 0 }
+  }
+
+  claim if result != :hat {
+    every id, before in old @crowd { gives_only_a_toss(before, @crowd[id]) }
+  }
 
   // What becomes of each listener depends on that listener and the beat, and on nothing else.
   claim if result is some(beat) {
@@ -163,20 +175,41 @@ pub fn Corner.play(edit self, move: Move) -> Beat? {
 
   beat = try @beat_for(move)
   if beat == :hat { @collect() }
-  _ = @tale.tell(move)
-  for giver in 0..@crowd.size {
-    if not @crowd[giver].is_present() { continue }
-    @crowd[giver].hear(beat)
-    pence = @crowd[giver].toss()
-    if pence > 0 { @gifts.push(Gift { giver, pence }) }
-    @hat += pence
-  }
-
+  @tell(move, beat)
   beat
 }
 
+// Those present hear the beat, and the hat takes whatever they toss.
+fn Corner.tell(edit self, move: Move, beat: Beat) {
+  proved require @tale.beat_for(move) == beat and @beats_left() > 0
+  claim @tale.beats == old @tale.beats + [beat] and @is_over == old @is_over
+  claim beat is :answer(_) or @hat == old @hat
+  claim @crowd.size == old @crowd.size
+  claim every id, before in old @crowd { @crowd[id] == after_hearing(before, beat) }
+
+  _ = @tale.tell(move)
+  for giver in 0..@crowd.size {
+    // Those before this giver have heard the beat, and the rest are as they were.
+    invariant @crowd.size == old @crowd.size
+    invariant every id in 0..giver { @crowd[id] == after_hearing((old @crowd)[id], beat) }
+    invariant every id in giver..@crowd.size { @crowd[id] == (old @crowd)[id] }
+    invariant beat is :answer(_) or @hat == old @hat
+
+    paid_before = @crowd[giver].paid
+    @crowd[giver].hear(beat)
+    pence = @crowd[giver].paid - paid_before
+    if pence > 0 { @gifts.push(Gift { giver, pence }) }
+    prove @hat + pence == @crowd.sum(listener => listener.paid) <= 30 * @crowd.size
+    @hat += pence
+  }
+}
+
 pub spec fn after_beat(listener: Listener, beat: Beat) -> Listener {
-  var after = if beat == :hat { after_paying(listener) } else { listener }
+  after_hearing(if beat == :hat { after_paying(listener) } else { listener }, beat)
+}
+
+spec fn after_hearing(listener: Listener, beat: Beat) -> Listener {
+  var after = listener
   after.hear(beat)
   after
 }

@@ -143,7 +143,9 @@ pub fn Evening.play(edit self, move: Move) -> Beat? {
   }
 
   claim @corner.gifts.starts_with(old @corner.gifts)
-  claim @corner.hat == old @corner.hat + if result == :hat { (old @corner).on_offer() } else { 0 }
+  claim if result is not some(:answer(_)) {
+    @corner.hat == old @corner.hat + if result == :hat { (old @corner).on_offer() } else { 0 }
+  }
 
   // One beat is told, to those who were already there. Only then do the next people stop.
   claim if result is some(beat) {

@@ -201,10 +201,15 @@ pub fn Listener.reaction_to(self, beat: Beat) -> Reaction {
   }
 }
 
-// Someone who has gone hears nothing, and so doesn't come back tonight.
+// Someone who has gone hears nothing, and so doesn't come back tonight. Someone who goes with their
+// answer tosses their coins as they do.
 pub fn Listener.hear(edit self, beat: Beat) {
   claim if (old self).is_present() { @heard == old @heard + [beat] } else { self == old self }
-  claim @person == old @person and @missed == old @missed and @paid == old @paid
+  claim @person == old @person and @missed == old @missed
+  claim gives_only_a_toss(old self, self)
+
+  // Only an answer to a question that they heard can cost them anything.
+  claim if @paid != old @paid { (old self).reaction_to(beat) == :thrilled }
 
   // Only a beat about a question that they've heard, now or earlier, makes them more curious.
   claim if @curiosity > old @curiosity { beat.thread() is some(thread) and @cares_about(thread) }
@@ -236,6 +241,17 @@ pub fn Listener.hear(edit self, beat: Beat) {
   if @waiting_for().is_empty() { change -= 2 }
   @curiosity = (@curiosity + change).clamp(0, most_curiosity)
   @confusion = max(@confusion + reaction.confusion, 0)
+
+  // Nobody pays twice, so someone who has already paid tosses nothing.
+  if @departure() == :satisfied and @given() == 0 { @paid = parting_gift }
+}
+
+// Someone gives 2p if they've just had their answer and left, and have never paid. Anyone else
+// gives nothing.
+pub spec fn gives_only_a_toss(before: Listener, after: Listener) -> Bool {
+  has_paid = before.paid > 0 or before.paid_earlier > 0
+  is_tossing = before.is_present() and after.departure() == :satisfied and not has_paid
+  after.paid == before.paid + if is_tossing { 2 } else { 0 }
 }
 
 // An answer is worth more to someone who heard the clues that led to it.
@@ -291,16 +307,4 @@ pub fn Listener.pay(edit self) -> Size {
   gift = @offer()
   @paid += gift
   gift
-}
-
-// Returns what they toss into the hat as they go. Nobody pays twice, so that's nothing if they've
-// already paid.
-pub fn Listener.toss(edit self) -> Size {
-  spec has_paid = old @paid > 0 or old @paid_earlier > 0
-  claim result == if (old self).departure() == :satisfied and not has_paid { 2 } else { 0 }
-  claim self == Listener { ..old self, paid: old @paid + result }
-
-  if @departure() != :satisfied or @given() > 0 { return 0 }
-  @paid = parting_gift
-  parting_gift
 }

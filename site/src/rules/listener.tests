@@ -99,21 +99,23 @@ test "someone who had their answer tosses 2p once, whatever their clues, fancy o
     having_heard(treasure + List.filled(4, Beat.recap(:gold)) + [answer(:gold, 2)], trade: :child),
   )
 
-  expect listener.toss() == 2 and listener.toss() == 0 and listener.given() == 2
+  expect listener.departure() == :satisfied and listener.given() == 2
+  listener.hear(answer(:love, 0))
+  expect listener.pay() == 0 and listener.given() == 2
 }
 
 test "nobody else tosses anything, even on a beat that thrills them" {
   two: List<Beat> = [:opening(:love), :opening(:crime)] + List.filled(4, Beat.hat)
   told: List<Beat> = [:opening(:love), clue(:love, 0), clue(:love, 1), :recap(:love)]
   muddle: List<Beat> = [:opening(:gold), clue(:love, 0), answer(:love, 1)]
-  var listener = each(
+  listener = each(
     having_heard([:opening(:love), answer(:love, 0)]),
     having_heard(two + [answer(:love, 0)]),
     having_heard(told + [answer(:love, 2)], trade: :banker),
     having_heard(muddle, trade: :banker),
   )
 
-  expect listener.toss() == 0 and listener.given() == 0
+  expect listener.given() == 0
 }
 
 test "someone would come back if they're waiting, and either ran out of time or are still here" {

@@ -77,10 +77,12 @@ spec fn names_only(report: Report, count: Int) -> Bool {
   }
 }
 
-// Just so many have gone, and just so much is on offer, or else there's no ring.
+// Just so many have gone, and just so much is on offer, or else there's no ring. Unless the hat was
+// passed, it has gained just what was to be tossed.
 pub spec fn comes_true(promised: Report, before: Corner, after: Corner) -> Bool {
   promised.leavers.size == gone_from(after.crowd) - gone_from(before.crowd)
     and promised.on_offer == if after.ring() >= 6 { some(after.on_offer()) } else { none }
+    and promised.tossed() == if promised.beat == :hat { 0 } else { after.hat - before.hat }
 }
 
 // The move is really made, on a copy, so a forecast can't disagree with the rules. That's a copy of
@@ -99,7 +101,12 @@ pub fn forecast(evening: Evening, move: Move) -> Report? {
 
   claim if result is some(report) { names_only(report, corner.crowd.size) }
   claim if result is some(report) { comes_true(report, corner, after_move(evening, move).corner) }
-  spec gain = if move == :pass_hat { corner.on_offer() } else { 0 }
+  spec gain = match move {
+    :pass_hat => corner.on_offer()
+    :resolve(_) => after_move(evening, move).corner.hat - corner.hat
+    else => 0
+  }
+
   claim if result is some(report) { report.gifts.sum(gift => gift.pence) == gain }
   claim if result is some(report) { report.takings() == gain }
 
