@@ -3,7 +3,7 @@ import ../rules/listener { Listener }
 import ../rules/memory { remember }
 import ../rules/run { Run }
 
-// Moves made at random earn about 15p, and the best that a search found was 100p to 150p.
+// Moves made at random earn about 17p, and the best that a search found was 100p to 150p.
 pub table Supper | price: Int | label: Str {
   nothing        | 0          | "a good long look at the bakery"
   bread          | 1          | "a heel of bread"
