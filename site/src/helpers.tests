@@ -19,6 +19,9 @@ pub const six_beats: List<Text> = [
   "Deepen the stolen bell", "Recap the stolen bell", "Resolve the stolen bell",
 ]
 
+pub const ten_beats: List<Text> = six_beats
+  + ["Recap the lighthouse", "Pass the hat", "Deepen the lighthouse", "Open the widow's supper"]
+
 // Resolving the bell after these leaves Dorcas and Mr. Pomfret with nothing to stay for.
 pub const bell_twice_recapped: List<Text> = [
   "Open the stolen bell",
