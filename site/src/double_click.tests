@@ -1,5 +1,5 @@
 import test_tabs { BrowserTab, css, wait }
-import ./helpers { figures, open_corner, open_serial, tell, ten_beats, text_of }
+import ./helpers { bow, figures, open_corner, open_serial, tell, ten_beats, text_of }
 
 with test_tabs
 
@@ -42,4 +42,110 @@ test "in a serial, a double click skips no night's windows, and spends no beat o
   expect text_of(tab, ".billing b") == "Night 2 of 3" and figures(tab)[0] == "10"
   tell(tab, ["Open the miser's chest"])
   expect figures(tab)[0] == "9" and text_of(tab, ".open h2").ends_with("The miser's chest")
+}
+
+// This is all that a step can change, with any question that's being asked.
+fn progress(tab: BrowserTab) -> List<Text?> {
+  [
+    tab.stored(:session, "evening"),
+    tab.stored(:session, "in_serial"),
+    tab.stored(:local, "serial"),
+    text_of(tab, "dialog h2"),
+  ]
+}
+
+// `x` and `y` are from the window's corner, so this presses whatever is there by now.
+fn press_spot(tab: BrowserTab, x: F64, y: F64, is_finger: Bool) {
+  scrolled = -tab.bounding_box(css("html")).y
+  if is_finger {
+    tab.finger_down(css("html"), x, y + scrolled)
+    tab.finger_up()
+  } else {
+    tab.point_at(css("html"), x, y + scrolled)
+    press(tab)
+  }
+}
+
+// Each try begins from what the tab has saved now, and then from `opener`, if that opens a dialog.
+fn double_click_all_over(tab: BrowserTab, targets: [Text], is_finger: Bool, opener: [Text] = []) {
+  saved = progress(tab)
+  for target in targets {
+    for (across, down) in [(0.1, 0.15), (0.5, 0.5), (0.8, 0.3), (0.3, 0.85)] {
+      tell(tab, opener)
+      tab.hover(target)
+      box = tab.bounding_box(target)
+      (x, y) = (box.x + across * box.width, box.y + down * box.height)
+      press_spot(tab, x, y, is_finger)
+      wait(150ms)
+      after_one = progress(tab)
+
+      // No hand is quite still, and some go on to a third click.
+      for drift in [2.0, -1.0] {
+        press_spot(tab, x + drift, y - drift, is_finger)
+        wait(400ms)
+        expect progress(tab) == after_one
+      }
+
+      tab.store(:session, "evening", saved[0], is_heard: false)
+      tab.store(:session, "in_serial", saved[1], is_heard: false)
+      tab.store(:local, "serial", saved[2], is_heard: false)
+      tab.reload()
+    }
+  }
+}
+
+test "wherever a double click or tap lands, all through a serial, it takes one step at most" {
+  set_time_limit(10m)
+  (width, is_finger) = each((1280, false), (390, true))
+  tab = open_serial()
+  tab.resize(width, 800)
+  tell(tab, ten_beats[..9])
+  moves: List<Text> = ["Open the miser's chest", "Resolve the lighthouse", "Leave the serial"]
+  double_click_all_over(tab, moves + ["Take a bow"], is_finger)
+  double_click_all_over(tab, ["End it", "Go on"], is_finger, opener: ["Take a bow"])
+  tell(tab, ten_beats[9..])
+  double_click_all_over(tab, ["Take a bow"], is_finger)
+  bow(tab)
+  double_click_all_over(tab, ["Begin night 2"], is_finger)
+  double_click_all_over(tab, ["Close"], is_finger, opener: ["Count the hat"])
+}
+
+test "so does one on any way out of an evening" {
+  set_time_limit(10m)
+  (width, is_finger) = each((1280, false), (390, true))
+  tab = open_serial()
+  tab.resize(width, 800)
+  tell(tab, ["Leave the serial"])
+  double_click_all_over(tab, ["Continue the serial", "Tell it as a serial"], is_finger)
+  bow(tab)
+  double_click_all_over(tab, ["Try this crowd again", "Tell The Last Train to Vesper"], is_finger)
+  double_click_all_over(tab, ["Replace it", "Keep it"], is_finger, opener: ["Tell it as a serial"])
+}
+
+test "quick presses at different spots all count, even on one button" {
+  tab = open_corner()
+  tell(tab, ["Open the lighthouse"])
+  for x in [20.0, 150.0] {
+    tab.point_at("Recap the lighthouse", x, 15.0)
+    press(tab)
+    wait(100ms)
+  }
+
+  for label in ["Open the stolen bell", "Resolve the lighthouse", "Take a bow", "End it"] {
+    tab.click(label)
+    wait(100ms)
+  }
+
+  expect figures(tab)[0] == "11" and tab.is_visible("Count the hat")
+}
+
+test "quick presses at one spot page through the listeners" {
+  tab = open_corner()
+  tell(tab, ["The crowd", "Hobbs"])
+  tab.hover("Next listener")
+  for name in ["Dorcas", "Little Mo", "Mr. Pomfret"] {
+    press(tab)
+    wait(100ms)
+    expect text_of(tab, ".listener h2") == name
+  }
 }
