@@ -1,5 +1,6 @@
 import icons { Icon }
 import widgets/dialog
+import ./double_click
 import ./game
 import ./rules/corner { ring_size }
 import ./sound
@@ -24,12 +25,16 @@ view Page() {
     class.bowed={game.corner.is_over}
     class.over={game.run.is_finished()}
     tabindex="-1"
+    on.mount={double_click.drop_second_halves()}
+    on.pointerdown={double_click.begin_press(event)}
+    on.pointerup={double_click.end_press(event)}
   >
     <header id="top">
       <h1>"For Those Just Joining Us"</h1>
       <Billing/>
       <Figures/>
       <button
+        id="sound"
         class="ghost icon"
         aria-label="Sound"
         aria-pressed={sound.is_on}

@@ -1,13 +1,7 @@
 import test_tabs { BrowserTab, css, wait }
-import ./helpers { bow, figures, open_corner, open_serial, tell, ten_beats, text_of }
+import ./helpers { bow, figures, open_corner, open_serial, press, tell, ten_beats, text_of }
 
 with test_tabs
-
-// This presses whatever is under the pointer.
-fn press(tab: BrowserTab) {
-  tab.pointer_down()
-  tab.pointer_up()
-}
 
 fn double_click_at(tab: BrowserTab, label: Str, x: F64, y: F64) {
   tab.point_at(label, x, y)
@@ -56,12 +50,13 @@ fn progress(tab: BrowserTab) -> List<Text?> {
 
 // `x` and `y` are from the window's corner, so this presses whatever is there by now.
 fn press_spot(tab: BrowserTab, x: F64, y: F64, is_finger: Bool) {
-  scrolled = -tab.bounding_box(css("html")).y
+  front = css(if tab.count(css("dialog")) > 0 { "dialog" } else { "html" })
+  box = tab.bounding_box(front)
   if is_finger {
-    tab.finger_down(css("html"), x, y + scrolled)
+    tab.finger_down(front, x - box.x, y - box.y)
     tab.finger_up()
   } else {
-    tab.point_at(css("html"), x, y + scrolled)
+    tab.point_at(front, x - box.x, y - box.y)
     press(tab)
   }
 }

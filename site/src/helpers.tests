@@ -108,6 +108,11 @@ pub fn all_that_shows(tab: BrowserTab) -> List<Text> {
 pub fn tap_picture(tab: BrowserTab, across: F64, y: F64) {
   box = tab.bounding_box(css("canvas"))
   tab.point_at(css("canvas"), box.width * (0.5 + across), box.height * y / 480.0)
+  press(tab)
+}
+
+// This presses whatever is under the pointer.
+pub fn press(tab: BrowserTab) {
   tab.pointer_down()
   tab.pointer_up()
 }

@@ -1,14 +1,12 @@
 // The teller's choices: a card for each mystery, and one for the hat.
 import widgets/dialog
+import ../double_click { double_click_time }
 import ../game
 import ../rules/corner { ring_size }
 import ../rules/report
 import ../rules/tale { Move, Thread, depth_of, is_answered, most_clues }
 import ../words/commentary
 import ./sign { Sign }
-
-// The halves of a double click may be this far apart.
-const double_click_time = 500ms
 
 pub view Deck() {
   <section class="deck" aria-label="Your next beat">
@@ -82,9 +80,9 @@ view MoveButton(verb: Str, move: Move, hint: Text?, ...button) {
     none
   }
 
-  // A beat can't be taken back, so a double click mustn't spend two.
+  // A key has no spot, so two quick presses of one are a single move if they're on one button.
   action press() {
-    skip if running
+    restart if running
 
     game.play(move)
     await sleep(double_click_time)
@@ -95,7 +93,7 @@ view MoveButton(verb: Str, move: Move, hint: Text?, ...button) {
     class.tossing={@forecast is some(forecast) and forecast.tossed() > 0}
     aria-description={[hint, @leaving, @afterward].filter_map(part => part).join(", ")}
     disabled={@forecast is none}
-    on.click={press()}
+    on.click={if event.click_count > 0 or not press.running { press() }}
     on.pointerenter={game.consider(move)}
     on.pointerleave={game.consider(none)}
     on.focus={game.consider(move)}

@@ -1,7 +1,7 @@
 import test_tabs { BoundingBox, BrowserTab, css, wait }
 import ../helpers {
-  bell_twice_recapped, bow, bow_early, figures, hints_on, label_of, open_corner, six_beats, tell,
-  text_of,
+  bell_twice_recapped, bow, bow_early, figures, hints_on, label_of, open_corner, press, six_beats,
+  tell, text_of,
 }
 import ../rules/helpers as rule_helpers { random_telling }
 
@@ -244,24 +244,26 @@ test "a slow double click on Deepen tells one clue" {
   expect text_of(tab, ".truth") == "Because a ghost is seeing the drunkards home."
 }
 
-// Stet drops a second click that lands on another control. These are the moves whose
-// button is still under the pointer afterward, with the label that it then has.
-const staying_buttons: List<(Text, Text)> = [
-  ("Open the stolen bell", "Deepen the stolen bell"),
-  ("Deepen the stolen bell", "Deepen the stolen bell"),
-  ("Pass the hat", "Pass the hat"),
-  ("Recap the stolen bell", "Recap the stolen bell"),
+// After each of these moves, the top of its button is still under the pointer.
+const staying_buttons: List<Text> = [
+  "Open the stolen bell",
+  "Deepen the stolen bell",
+  "Pass the hat",
+  "Recap the stolen bell",
 ]
 
-test "two clicks on any button are one move, if they come within half a second" {
+test "two clicks at one spot on any button are one move, if they come within half a second" {
   set_time_limit(120s)
   gap = each(0ms, 250ms, 480ms)
   tab = open_corner()
   tell(tab, ["Open the lighthouse", "Deepen the lighthouse"])
-  for done, (first, second) in staying_buttons {
-    tab.click(first)
-    wait(gap)
-    tell(tab, [second])
+  for done, label in staying_buttons {
+    tab.point_at(label, 40.0, 15.0)
+    for pause in [gap, 600ms] {
+      press(tab)
+      wait(pause)
+    }
+
     expect figures(tab)[0] == "{13 - done}"
   }
 }
