@@ -68,6 +68,21 @@ test "someone who's thrilled, and has nothing left to wait for, had their answer
     == "That was all I'd wanted to know, so I came home happy."
 }
 
+test "someone who lost interest loses no sleep, but someone who ran out of time does" {
+  tab = open_corner()
+  tell(tab, ["Open the marching crabs", "Open the stolen bell"])
+  tell(tab, List.filled(3, "Recap the marching crabs"))
+  tell(tab, ["Recap the stolen bell", "Resolve the stolen bell"])
+  bow(tab)
+  tell(tab, ["Back to everyone", "Dorcas"])
+  story = tab.texts(css(".story p"))
+  expect story.has("Why are the crabs lining up at the town hall? I never found out.")
+  expect not story.any(passage => passage.contains("sleep"))
+  expect story.last() == "Then I found that I didn't much mind what came next."
+  tell(tab, ["Back to everyone", "Hobbs"])
+  expect text_of(tab, ".story p").contains("I never found out, and I shan't sleep.")
+}
+
 test "the guide says which leavers pay, and what an empty bubble means" {
   tab = open_corner()
   expect text_of(tab, ".pane dd").ends_with(
