@@ -1,6 +1,9 @@
 import ../rules/evening { Evening }
-import ../rules/helpers { answer, clue, having_heard, random_telling, someone }
+import ../rules/helpers {
+  after_bowing, answer, clue, having_heard, random_nights, random_telling, serial_after, someone,
+}
 import ../rules/person { Person }
+import ../rules/run { Run }
 import ../rules/tale { Beat, Move }
 import ./book { Book }
 import ./narration
@@ -124,5 +127,41 @@ test "no voice or parting words bring in a piece of any tale" {
     expect_just_what_was_heard(script, called_away)
     expect_just_what_was_heard(script, having_heard([], trade: trade))
     expect_just_what_was_heard(script, having_heard([:hat, :hat], trade: trade))
+  }
+}
+
+// This goes by the story's own last words, as its reader would.
+fn expect_each_story_to_agree_with_itself(script: Script, run: Run) {
+  for listener in run.folk() {
+    passages = retell(script, listener, outlook: run.outlook_for(listener))
+    last_words = passages[passages.size - 1].text
+    unanswered = if last_words.contains("didn't much mind") {
+      "I never found out."
+    } else if last_words.contains("going back tomorrow") {
+      "I haven't found out yet, and I shan't sleep."
+    } else {
+      "I never found out, and I shan't sleep."
+    }
+
+    for passage in passages {
+      if passage.text.contains("found out") or passage.text.contains("sleep") {
+        expect passage.text.ends_with(unanswered) and not last_words.contains("all I'd wanted")
+      }
+    }
+  }
+}
+
+test "how someone takes an unanswered question agrees with how their story ends" (
+  book: Book,
+  seed: Int,
+) {
+  var evening = Run(:single, seed)
+  for move in random_telling(seed) { _ = evening.play(move) }
+  expect_each_story_to_agree_with_itself(book.script(), after_bowing(evening))
+
+  nights = random_nights(seed)
+  for told in 1..=nights.size {
+    run = after_bowing(serial_after(nights[..told], seed: seed))
+    expect_each_story_to_agree_with_itself(book.script(), run)
   }
 }
