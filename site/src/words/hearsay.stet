@@ -72,7 +72,8 @@ pub fn audience_of(trade: Trade) -> Str { voice_of(trade).audience }
 
 pub fn retell(script: Script, listener: Listener, outlook: Outlook = :ended) -> List<Passage> {
   recalled = remember(listener.heard)
-  var passages = recalled.episodes.map(episode => retell_episode(script, episode, outlook))
+  unanswered = no_answer(listener, outlook)
+  var passages = recalled.episodes.map(episode => retell_episode(script, episode, unanswered))
   if not recalled.stray_clues.is_empty() {
     passages.push(Passage {
       text: "It had {scraps(script, recalled.stray_clues)} in it, for some reason.",
@@ -89,18 +90,23 @@ pub fn retell(script: Script, listener: Listener, outlook: Outlook = :ended) -> 
   [greeting] + passages + [Passage { text: parting(listener, outlook) + sequel(outlook) }]
 }
 
-fn retell_episode(script: Script, episode: Episode, outlook: Outlook) -> Passage {
+fn retell_episode(script: Script, episode: Episode, unanswered: Str) -> Passage {
   var text = copy script.mystery(episode.question).question
   if not episode.clues.is_empty() { text.add(" Well, consider {scraps(script, episode.clues)}.") }
   text.add(match episode.ending {
     :heard(answer) => " It's because {script.truth(answer).gist}. {script.truth(answer).flourish}"
     :borrowed(answer) => " As far as I could tell, it's because {script.truth(answer).gist}."
     :guessed(clue) => " I never heard, but I blame {script.hint(clue).scrap}."
-    :missing if outlook == :coming_back => " I haven't found out yet, and I shan't sleep."
-    :missing => " I never found out, and I shan't sleep."
+    :missing => " {unanswered}"
   })
 
   Passage { text, thread: episode.question }
+}
+
+fn no_answer(listener: Listener, outlook: Outlook) -> Text {
+  if outlook == :coming_back { return "I haven't found out yet, and I shan't sleep." }
+  if listener.departure() == :incurious { return "I never found out." }
+  "I never found out, and I shan't sleep."
 }
 
 fn scraps(script: Script, clues: [Clue]) -> Text {
