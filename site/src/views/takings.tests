@@ -1,0 +1,69 @@
+import test_tabs { BrowserTab, css }
+import ../helpers { bow, label_of, open_corner, open_serial, six_beats, tell, text_of }
+import ../rules/helpers as rule_helpers { three_nights }
+
+with test_tabs
+
+fn rows(tab: BrowserTab) -> List<Text> { tab.texts(css("tbody tr")) }
+
+// Nothing is cut short, spills out of its box or has to be swiped to.
+fn expect_full_view(tab: BrowserTab, width: Int) {
+  for part in ["dialog", "dialog :has(table)", "dialog :is(th, td)", "dialog :is(th, td) *"] {
+    expect not tab.overflows_horizontally(css(part))
+  }
+
+  for cell in tab.bounding_boxes(css("dialog :is(th, td)")) {
+    expect 0.0 <= cell.x and cell.x + cell.width <= F64(width)
+  }
+}
+
+test "on a small phone, every amount is in full view" {
+  (width, height) = each((320, 568), (360, 740))
+  tab = open_corner()
+  tab.resize(width, height)
+  tell(tab, six_beats)
+  bow(tab)
+  tell(tab, ["Count the hat"])
+  expect text_of(tab, "dialog h2") == "51p in the hat"
+  expect rows(tab)[..3] == ["Hobbs 6 10", "Dorcas 6 6", "Little Mo 6 3"]
+  expect_full_view(tab, width)
+}
+
+test "a serial's ending counts the first night's gifts, though nothing was given on the last" {
+  set_time_limit(120s)
+  tab = open_serial()
+  tell(tab, six_beats)
+  bow(tab)
+  tell(tab, ["Count the hat"])
+  expect text_of(tab, "dialog h2") == "Night 1: 50p in the hat"
+  expect text_of(tab, "th") == "Listener | Beats | Pence"
+  tell(tab, ["Close"])
+  for night in [2, 3] {
+    tell(tab, ["Begin night {night}"])
+    bow(tab)
+  }
+
+  tab.resize(320, 568)
+  tell(tab, ["Count the hat"])
+  expect text_of(tab, "dialog h2") == "50p in all"
+  expect text_of(tab, "th") == "Listener | Night | Beats | Pence"
+  expect rows(tab)[..2] == ["Hobbs 1 6 10", "Dorcas 1 6 6"]
+  expect tab.texts(css("tbody td:nth-child(2)")) == List.filled(10, "1")
+  expect_full_view(tab, 320)
+}
+
+test "each night's gifts are counted after its bow, and all of them after the last" {
+  set_time_limit(120s)
+  tab = open_serial(nights: three_nights[..2])
+  bow(tab)
+  tell(tab, ["Count the hat"])
+  expect text_of(tab, "dialog h2") == "Night 2: 38p in the hat" and rows(tab).size == 6
+  tell(tab, ["Close", "Begin night 3"] + three_nights[2].map(label_of))
+  bow(tab)
+  tell(tab, ["Count the hat"])
+  expect text_of(tab, "dialog h2") == "123p in all" and rows(tab).size == 23
+  gifts = tab.texts(css("tbody td:not(:nth-child(3))")).chunks(3).map(cells => cells.join(" "))
+  for gift in ["Dorcas 1 6", "Tuckett 2 10", "Hobbs 3 10", "Lady Zenobia 3 2"] {
+    expect gifts.has(gift)
+  }
+}
