@@ -9,8 +9,11 @@
 //   5  Sister Clare (love, 13)
 //   6  Bess (treasure, 8)
 //   7  Hafiz (crime, 15), Tam (ghosts, 10)
+import json
 import test_tabs { BrowserTab, css, open_blank_tab, wait }
+import ./performance { Step }
 import ./rules/tale { Move, Thread }
+import ./serial { Diary }
 import ./words/saltmarrow
 
 // These leave the bell resolved and the lighthouse open, with 51p on offer.
@@ -71,6 +74,20 @@ pub fn open_serial(nights: [List<Move>] = []) -> BrowserTab {
   }
 
   tab
+}
+
+// This gets as far as `open_serial` does, for any crowd, by a reload and with no walking.
+pub fn resume_serial(tab: BrowserTab, nights: [List<Move>], seed: Int = 7) {
+  var diary = Diary { book: :saltmarrow, seed }
+  for at, moves in nights {
+    if at > 0 { diary.steps.extend([Step.bow, :next_night]) }
+    diary.steps.extend(moves.map(move => Step.play(move)))
+  }
+
+  tab.store(:local, "serial", json.encode(diary), is_heard: false)
+  tab.store(:session, "in_serial", "true", is_heard: false)
+  tab.visit("/?crowd={seed}")
+  wait(500ms)
 }
 
 // This answers the question, if it's asked.

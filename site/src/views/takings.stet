@@ -1,17 +1,11 @@
 // Who gave what, so that the hat can be checked coin by coin.
-import fields
 import extra/data_table
 import widgets/dialog
 import ../game
-
-data Row { name: Text, heard: Int, pence: Int }
-Row is fields.Fields
+import ../rules/takings
 
 pub view Takings(on.close) {
-  live rows = game.corner.gifts.map(gift => {
-    giver = game.corner.crowd[gift.giver]
-    Row { name: giver.person.name, heard: giver.heard.size, pence: gift.pence }
-  })
+  live rows = takings.entries(game.run)
 
   live columns = [
     data_table.column("name", "Listener", width: 124),

@@ -1,6 +1,8 @@
 import test_tabs { BrowserTab, css }
-import ../helpers { bow, label_of, open_corner, open_serial, six_beats, tell, text_of }
-import ../rules/helpers as rule_helpers { three_nights }
+import ../helpers {
+  bow, label_of, open_corner, open_serial, resume_serial, six_beats, tell, text_of,
+}
+import ../rules/helpers as rule_helpers { after_bowing, random_nights, serial_after, three_nights }
 
 with test_tabs
 
@@ -65,5 +67,47 @@ test "each night's gifts are counted after its bow, and all of them after the la
   gifts = tab.texts(css("tbody td:not(:nth-child(3))")).chunks(3).map(cells => cells.join(" "))
   for gift in ["Dorcas 1 6", "Tuckett 2 10", "Hobbs 3 10", "Lady Zenobia 3 2"] {
     expect gifts.has(gift)
+  }
+}
+
+// Returns a crowd whose random serial has a gift from the listener with the longest name.
+fn crowd_with_a_long_name() -> Int {
+  List.filled_by(200, seed => seed).first_where(seed => {
+    run = after_bowing(serial_after(random_nights(seed), seed: seed))
+    run.everyone().any(giver => giver.person.name == "Sister Perpetua" and giver.given() > 0)
+  }) else panic("she pays now and then")
+}
+
+test "after every bow, at any width and however it's sorted, it all shows and adds up" {
+  set_time_limit(4m)
+  (seed, nights) = if each(true, false) {
+    (7, three_nights)
+  } else {
+    (crowd_with_a_long_name(), random_nights(crowd_with_a_long_name()))
+  }
+
+  tab = open_corner()
+  for told in 1..=nights.size {
+    resume_serial(tab, nights[..told], seed: seed)
+    bow(tab)
+    tell(tab, ["Count the hat"])
+    amounts = tab.texts(css("tbody td:last-child")).filter_map(amount => amount.to_int())
+    heading = text_of(tab, "dialog h2")
+    expect heading
+      == if told == nights.size {
+        "{amounts.sum()}p in all"
+      } else {
+        "Night {told}: {amounts.sum()}p in the hat"
+      }
+
+    if amounts.is_empty() { continue }
+    for width in [320, 360, 390, 420, 480, 705, 1280] {
+      tab.resize(width, 568)
+      for column in tab.texts(css("th")) {
+        tab.click(css("th button", text: column))
+        expect rows(tab).size == amounts.size
+        expect_full_view(tab, width)
+      }
+    }
   }
 }
