@@ -19,7 +19,19 @@ pub fn entries(run: Run) -> List<Entry> {
 
   claim result.all_distinct(entry => (entry.night, entry.name))
 
-  entries_of(run.evening.corner, run.night())
+  var listed = List<Entry>()
+  if run.is_finished() {
+    for at, night in run.past {
+      invariant listed.sum(entry => entry.pence) == run.past[..at].sum(earlier => earlier.hat)
+      invariant every earlier in 0..at { lists_each_gift(listed, run.past[earlier], earlier + 1) }
+      invariant listed.all_distinct(entry => (entry.night, entry.name))
+      invariant every entry in listed { entry.night <= at }
+
+      listed.extend(entries_of(night, at + 1))
+    }
+  }
+
+  listed + entries_of(run.evening.corner, run.night())
 }
 
 fn entries_of(night: Corner, number: Int) -> List<Entry> {
