@@ -2,13 +2,17 @@
 // mark to the teller's left, and Old Kit is the fifth, at the ring's left end.
 import test_tabs { BrowserTab, css, wait }
 import ../helpers {
-  bell_twice_recapped, bow, bow_early, label_of, open_corner, open_serial, six_beats, tap_picture,
-  tell, text_of,
+  bell_twice_recapped, bow, bow_early, label_of, open_corner, open_serial, resume_serial, six_beats,
+  tap_picture, tell, text_of,
 }
 import ../rules/evening { Evening }
-import ../rules/helpers as rule_helpers { one_beat_into_night_two, random_telling, three_nights }
+import ../rules/helpers as rule_helpers {
+  one_beat_into_night_two, random_telling, serial_after, three_nights,
+}
 import ../rules/listener { Reaction }
 import ../rules/report
+import ../rules/run { Run }
+import ../rules/tale { Move }
 import ../scene/places
 
 with test_tabs
@@ -166,6 +170,79 @@ test "an offer shows at a listener's feet until they've paid" {
   expect color_by(tab, old_kit, 0.0, 9.0) == brass
   tell(tab, ["Pass the hat"])
   expect color_by(tab, old_kit, 0.0, 9.0) != brass
+}
+
+// This looks round the edge of the tag at someone's feet, where there's no lettering.
+fn is_tag_whole(tab: BrowserTab, feet: (F64, F64), words: Str) -> Bool {
+  (color, size) = if words == "paid" { ("b3a6c4", 0.85) } else { (brass, 1.0) }
+  end = 3.7 * F64(words.size) + 4.0
+  descender = if words == "paid" { -1.0 } else { 1.0 }
+  [
+    (-end, 0.0),
+    (end, 0.0),
+    (8.0 - end, 8.0),
+    (end - 8.0, 8.0),
+    (descender * (8.0 - end), -8.0),
+  ].all(((right, up)) => color_by(tab, feet, size * right, 1.0 + size * up) == color)
+}
+
+data Tag { name: Text, feet: (F64, F64), words: Text }
+
+// Makes these moves, on the page and beside it, and lets everyone reach their place. Returns the
+// tags that should then show.
+fn tags_after(tab: BrowserTab, take run: Run, moves: [Move]) -> List<Tag> {
+  var standing = places.arrange(run.evening.corner.crowd, Map())
+  for move in moves {
+    tell(tab, [label_of(move)])
+    _ = run.play(move)
+    standing = places.arrange(run.evening.corner.crowd, standing)
+  }
+
+  tab.hover(css("h1"))
+  wait(6s)
+  var tags = List<Tag>()
+  for id, place in standing {
+    listener = run.evening.corner.crowd[id]
+    if listener.given() == 0 and listener.offer() == 0 { continue }
+    words: Text = if listener.given() > 0 { "paid" } else { "{listener.offer()}p" }
+    tags.push(Tag {
+      name: listener.person.name,
+      feet: (place.spot().across, place.spot().y),
+      words,
+    })
+  }
+
+  tags
+}
+
+fn hidden(tab: BrowserTab, tags: [Tag]) -> List<Text> {
+  tags.filter(tag => not is_tag_whole(tab, tag.feet, tag.words)).map(tag => tag.name)
+}
+
+test "Lady Ottilie's penny shows, so the street adds up to what's on offer" {
+  set_time_limit(120s)
+  tab = open_corner()
+  tab.resize(1280, 800, pixel_ratio: 2.0)
+  moves = three_nights[0][..6] + [Move.open(:love), :open(:beast), :open(:gold)]
+  tags = tags_after(tab, Run(:single, 7), moves)
+  expect tags.any(tag => tag.name == "Lady Ottilie" and tag.words == "1p")
+  expect tags.filter_map(tag => tag.words.strip_suffix("p")?.to_int()).sum() == 22
+  expect hidden(tab, tags) == []
+}
+
+test "on a phone, Hobbs's offer shows, and so does each of eight regulars' marks" {
+  set_time_limit(120s)
+  tab = open_corner()
+  tab.resize(390, 800, pixel_ratio: 2.0)
+  earlier: List<List<Move>> = [three_nights[0], []]
+  resume_serial(tab, earlier)
+  tags = tags_after(tab, serial_after(earlier), three_nights[1][..3])
+  expect tags.any(tag => tag.name == "Hobbs" and tag.words == "10p")
+  expect tags.filter(tag => tag.words == "paid").map(tag => tag.name).sorted() == [
+    "Anselm", "Dorcas", "Lady Maud", "Little Mo", "Mr. Grice", "Old Kit", "Salt Meg",
+    "Sister Agnes",
+  ]
+  expect hidden(tab, tags) == []
 }
 
 test "with reduced motion, people are in their places at once" {
