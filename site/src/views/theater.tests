@@ -245,6 +245,40 @@ test "on a phone, Hobbs's offer shows, and so does each of eight regulars' marks
   expect hidden(tab, tags) == []
 }
 
+// Moves made at random bring few offers. These bring them to every row, under long bubbles.
+const many_offers: List<Move> = three_nights[0][..6] + [
+  Move.open(:love), :open(:beast), :recap(:ghost), :resolve(:ghost), :open(:gold), :recap(:love),
+  :resolve(:love), :recap(:gold), :recap(:beast), :resolve(:beast),
+]
+
+test "through evenings and serials, on any screen, nothing is drawn across an offer or a mark" {
+  set_time_limit(4m)
+  (seed, width, is_serial) =
+    each((1, 1280, false), (2, 390, false), (3, 700, false), (4, 1024, true), (7, 390, true))
+
+  tab = open_corner(address: "/?crowd={seed}")
+  tab.resize(width, 800, pixel_ratio: 2.0)
+  tab.set_reduced_motion(true)
+  var run = Run(:single, seed), moves = many_offers, seen = 0
+  if is_serial {
+    earlier: List<List<Move>> = [three_nights[0], three_nights[1], []]
+    resume_serial(tab, earlier, seed: seed)
+    (run, moves) = (serial_after(earlier, seed: seed), three_nights[2])
+  }
+
+  for some_moves in moves.chunks(2) {
+    tags = tags_after(tab, run, some_moves)
+    expect hidden(tab, tags) == []
+    seen += tags.size
+    for move in some_moves { _ = run.play(move) }
+
+    // This puts everyone where `tags_after` begins with them.
+    tab.reload()
+  }
+
+  expect seen >= 20
+}
+
 test "with reduced motion, people are in their places at once" {
   tab = open_corner()
   tab.set_reduced_motion(true)
