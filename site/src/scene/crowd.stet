@@ -27,9 +27,13 @@ pub fn draw_labels(pen: Pen, shot: Shot) {
         1.0,
         () => draw_overhead(pen, shot, actor.id),
       )
-      draw_underfoot(pen, shot, actor.id)
       if listener.is_regular() { draw_star(pen, listener) }
     })
+  }
+
+  // These come last, so that nothing covers an offer.
+  for actor in shot.stage.actors {
+    at_spot(pen, shot, actor.spot, () => draw_underfoot(pen, shot, actor.id))
   }
 }
 
