@@ -4,6 +4,7 @@ import ../rules/listener { Listener }
 import ../rules/tale { Thread }
 import ./emblem
 import ./paint { Pen, at, block, disc, ink, line, paper, shape, tag, write }
+import ./spacing { Area }
 
 // Someone with this many beats to spare, or fewer, is shown an hourglass.
 const hurry = 2
@@ -23,9 +24,18 @@ fn thoughts_of(listener: Listener) -> List<Thought> {
 pub fn draw(pen: Pen, listener: Listener, room: F64) {
   if listener.heard.is_empty() { return tag(pen, "new", "#d9cfe6", 0.0, -12.0) }
   thoughts = thoughts_of(listener)
-  width = thought_width * F64(max(thoughts.size, 1)) + 4.0
+  width = width_for(thoughts)
   at(pen, 0.0, 0.0, min(room / width, 1.0), () => draw_bubble(pen, thoughts, width))
 }
+
+// This is from the same origin, and leaves out the bubble's tail.
+pub fn area(listener: Listener, room: F64) -> Area {
+  width = width_for(thoughts_of(listener))
+  shrink = min(room / width, 1.0)
+  Area { x: 0.0, y: -17.0 * shrink, width: width * shrink, height: 26.0 * shrink }
+}
+
+fn width_for(thoughts: [Thought]) -> F64 { thought_width * F64(max(thoughts.size, 1)) + 4.0 }
 
 fn draw_bubble(pen: Pen, thoughts: [Thought], width: F64) {
   block(pen, paper, -width / 2.0, -30.0, width, 26.0, corner: 13.0)

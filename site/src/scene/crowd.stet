@@ -6,7 +6,24 @@ import ./figure { Face, Pose, color_for, face_for }
 import ./paint { Pen, at, brass, glow, hoop, ink, line, oval, paper, scatter, shape, tag }
 import ./places { Spot }
 import ./shot { Shot }
+import ./spacing { Area, Shift }
 import ./stage { Actor }
+
+// This is a fraction of the picture's width.
+const widest_bubble = 0.095
+
+// A word or a figure over someone's head, or at their feet.
+data Tag { text: Text, color: Text, y: F64, size: F64 = 1.0 }
+
+const paid = Tag { text: "paid", color: "#b3a6c4", y: -1.0, size: 0.85 }
+
+fn Tag.draw(self, pen: Pen) {
+  at(pen, 0.0, @y, @size, () => tag(pen, @text, @color, 0.0, 0.0))
+}
+
+fn Tag.area(self) -> Area {
+  Area { x: 0.0, y: @y, width: @size * paint.tag_width(@text), height: @size * paint.tag_height }
+}
 
 pub fn draw(pen: Pen, shot: Shot) {
   draw_chalk_marks(pen, shot)
@@ -17,38 +34,70 @@ pub fn draw(pen: Pen, shot: Shot) {
 
 // These are drawn after all the figures, so that nobody stands in front of them.
 pub fn draw_labels(pen: Pen, shot: Shot) {
+  shifts = overhead_shifts(shot)
   for actor in shot.stage.actors {
     listener = shot.corner.crowd[actor.id]
-    at_spot(pen, shot, actor.spot, () => {
-      at(
-        pen,
-        0.0,
-        -figure.height_of(listener.person),
-        1.0,
-        () => draw_overhead(pen, shot, actor.id),
-      )
-      if listener.is_regular() { draw_star(pen, listener) }
-    })
+    shift = shifts.get(actor.id) else Shift {}
+    at(pen, shift.right, shift.down, 1.0, () => draw_overhead(pen, shot, actor))
+    if listener.is_regular() {
+      at_spot(pen, shot, actor.spot, () => draw_star(pen, listener))
+    }
   }
 
   // These come last, so that nothing covers an offer.
   for actor in shot.stage.actors {
-    at_spot(pen, shot, actor.spot, () => draw_underfoot(pen, shot, actor.id))
+    words = underfoot(shot, actor.id) else continue
+    at_spot(pen, shot, actor.spot, () => words.draw(pen))
   }
 }
 
-fn draw_overhead(pen: Pen, shot: Shot, id: Int) {
-  listener = shot.corner.crowd[id]
-  if shot.fresh_gift(id) is some(pence) {
-    tag(pen, "+{pence}p", brass, 0.0, -14.0)
-  } else if shot.fresh_reaction(id) is some(reaction) {
-    tag(pen, reaction.label, color_for(face_for(reaction)), 0.0, -14.0)
-  } else if listener.departure() is some(departure) {
-    color = color_for(if departure == :satisfied { :contented } else { :weary })
-    tag(pen, parting_word(departure), color, 0.0, -14.0)
-  } else if not shot.corner.is_over {
-    bubble.draw(pen, listener, shot.width * 0.095)
+// Only those who stand still count, so that nothing jumps about as someone walks by.
+fn overhead_shifts(shot: Shot) -> Map<Int, Shift> {
+  standing = shot.stage.actors.filter(actor => actor.heading == 0.0)
+  shifts = spacing.make_way(
+    standing.map(actor => overhead_area(shot, actor)),
+    standing.filter_map(actor => underfoot_area(shot, actor)),
+    shot.width,
+  )
+
+  var by_id = Map<Int, Shift>()
+  for at, actor in standing { by_id[actor.id] = shifts[at] }
+  by_id
+}
+
+fn draw_overhead(pen: Pen, shot: Shot, actor: Actor) {
+  listener = shot.corner.crowd[actor.id]
+  at_spot(pen, shot, actor.spot, () => {
+    at(pen, 0.0, -figure.height_of(listener.person), 1.0, () => {
+      if remark(shot, actor.id) is some(words) {
+        words.draw(pen)
+      } else if not shot.corner.is_over {
+        bubble.draw(pen, listener, shot.width * widest_bubble)
+      }
+    })
+  })
+}
+
+fn overhead_area(shot: Shot, actor: Actor) -> Area {
+  listener = shot.corner.crowd[actor.id]
+  own = remark(shot, actor.id)?.area() else bubble.area(listener, shot.width * widest_bubble)
+  in_picture(shot, actor.spot, Area { ..own, y: own.y - figure.height_of(listener.person) })
+}
+
+fn underfoot_area(shot: Shot, actor: Actor) -> Area? {
+  underfoot(shot, actor.id).map(words => in_picture(shot, actor.spot, words.area()))
+}
+
+// This takes the place of their bubble for a while.
+fn remark(shot: Shot, id: Int) -> Tag? {
+  if shot.fresh_gift(id) is some(pence) { return Tag { text: "+{pence}p", color: brass, y: -14.0 } }
+  if shot.fresh_reaction(id) is some(reaction) {
+    return Tag { text: reaction.label, color: color_for(face_for(reaction)), y: -14.0 }
   }
+
+  departure = try shot.corner.crowd[id].departure()
+  color = color_for(if departure == :satisfied { :contented } else { :weary })
+  Tag { text: parting_word(departure), color, y: -14.0 }
 }
 
 // A regular has this beside their head.
@@ -61,14 +110,13 @@ fn draw_star(pen: Pen, listener: Listener) {
 }
 
 // This is what they'd give.
-fn draw_underfoot(pen: Pen, shot: Shot, id: Int) {
+fn underfoot(shot: Shot, id: Int) -> Tag? {
   listener = shot.corner.crowd[id]
-  if not listener.is_present() or shot.corner.is_over { return }
-  if listener.given() > 0 {
-    at(pen, 0.0, -1.0, 0.85, () => tag(pen, "paid", "#b3a6c4", 0.0, 0.0))
-  } else if listener.offer() > 0 {
-    tag(pen, "{listener.offer()}p", brass, 0.0, -1.0)
-  }
+  if not listener.is_present() or shot.corner.is_over { return none }
+  if listener.given() > 0 { return paid }
+
+  if listener.offer() == 0 { return none }
+  Tag { text: "{listener.offer()}p", color: brass, y: -1.0 }
 }
 
 table parting_word(departure: Departure) -> Str {
@@ -92,6 +140,17 @@ fn distance(shot: Shot, actor: Actor, x: F64, y: F64) -> F64 {
 
 fn at_spot(pen: Pen, shot: Shot, spot: Spot, draw_there: fn()) {
   at(pen, shot.x_of(spot), spot.y, spot.scale(), () => draw_there())
+}
+
+// Returns where `at_spot` would put this.
+fn in_picture(shot: Shot, spot: Spot, own: Area) -> Area {
+  scale = spot.scale()
+  Area {
+    x: shot.x_of(spot) + own.x * scale,
+    y: spot.y + own.y * scale,
+    width: own.width * scale,
+    height: own.height * scale,
+  }
 }
 
 // The ring is complete when someone is standing on each of these.

@@ -94,9 +94,13 @@ pub fn write(pen: Pen, text: Str, color: Str, size: F64, x: F64, y: F64, room: F
   pen.fill_text(text, x, y + 0.5, max_width: room)
 }
 
+pub const tag_height = 20.0
+
+pub fn tag_width(text: Str) -> F64 { 12.0 + 7.4 * F64(text.size) }
+
 // Writes a few words on a rounded label, centered on (x, y).
 pub fn tag(pen: Pen, text: Str, color: Str, x: F64, y: F64) {
-  width = 12.0 + 7.4 * F64(text.size)
-  block(pen, color, x - width / 2.0, y - 10.0, width, 20.0, corner: 10.0)
+  width = tag_width(text)
+  block(pen, color, x - width / 2.0, y - tag_height / 2.0, width, tag_height, corner: 10.0)
   write(pen, text, ink, 13.0, x, y, room: width - 8.0)
 }

@@ -243,6 +243,9 @@ test "on a phone, Hobbs's offer shows, and so does each of eight regulars' marks
     "Sister Agnes",
   ]
   expect hidden(tab, tags) == []
+
+  // Little Mo's bubble has moved up, so that Salt Meg's mark doesn't hide its heart.
+  expect color_by(tab, (-0.23, 436.0), -20.4, 112.0 - 7.5) == "ff8fa8"
 }
 
 // Moves made at random bring few offers. These bring them to every row, under long bubbles.

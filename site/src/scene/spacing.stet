@@ -1,0 +1,46 @@
+// Keeps what's over people's heads clear of the offers and marks at the feet of those behind.
+
+// `x` and `y` are its middle.
+pub data Area { x: F64, y: F64, width: F64, height: F64 }
+
+pub data Shift { right: F64 = 0.0, down: F64 = 0.0 }
+
+// These are the ways that a bubble may move and still be its owner's, nearest first. Any lower, and
+// it would cover their face.
+const shifts: List<Shift> = List
+  .filled_by(11 * 13, at => Shift { right: 4.0 * F64(at % 11 - 5), down: 4.0 * F64(at / 11 - 10) })
+  .sorted_by(shift => (shift.right * shift.right + shift.down * shift.down).to_int_clamped(0, 9999))
+
+pub fn Area.overlaps(self, other: Area) -> Bool {
+  (@x - other.x).abs() < (@width + other.width) / 2.0
+    and (@y - other.y).abs() < (@height + other.height) / 2.0
+}
+
+pub fn Area.moved(self, shift: Shift) -> Area {
+  Area { ..self, x: @x + shift.right, y: @y + shift.down }
+}
+
+// Returns a shift for each bubble. One that meets a tag goes to the nearest clear space in a
+// picture of this width, and stays where it is if there's none.
+pub fn make_way(bubbles: [Area], tags: [Area], width: F64) -> List<Shift> {
+  var placed = List<Area>(), chosen = List<Shift>()
+  placed.extend(bubbles)
+  for at, bubble in bubbles {
+    shift = if tags.any(tag => bubble.overlaps(tag)) {
+      others = tags + placed[..at] + placed[at + 1..]
+      shifts.first_where(way => is_clear(bubble.moved(way), others, width)) else Shift {}
+    } else {
+      Shift {}
+    }
+
+    placed[at] = bubble.moved(shift)
+    chosen.push(shift)
+  }
+
+  chosen
+}
+
+fn is_clear(area: Area, others: [Area], width: F64) -> Bool {
+  area.width / 2.0 <= area.x <= width - area.width / 2.0
+    and not others.any(other => area.overlaps(other))
+}
