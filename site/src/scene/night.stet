@@ -22,6 +22,14 @@ fn terrace_in(shot: Shot) -> Terrace {
   if shot.is_tall() { :tall } else { :wide }
 }
 
+fn window_width(shot: Shot) -> F64 {
+  terrace = terrace_in(shot)
+  min(shot.width / F64(terrace.columns) - 14.0 * terrace.scale, 76.0)
+}
+
+// A longer line of a name is squeezed to this width.
+fn room_for_name(shot: Shot) -> F64 { window_width(shot) + 4.0 * terrace_in(shot).scale }
+
 pub fn draw(pen: Pen, shot: Shot) {
   terrace = terrace_in(shot)
   column_width = shot.width / F64(terrace.columns)
@@ -36,10 +44,10 @@ pub fn draw(pen: Pen, shot: Shot) {
     })
   }
 
+  width = window_width(shot)
   for id in 0..town_size {
     x = (F64(id % terrace.columns) + 0.5) * column_width
     y = terrace.eaves + 14.0 * terrace.scale + F64(id / terrace.columns) * terrace.story_height
-    width = min(column_width - 14.0 * terrace.scale, 76.0)
     at(pen, x, y, terrace.scale, () => draw_window(pen, shot, id, min(width / terrace.scale, 84.0)))
     at(pen, x, y, 1.0, () => draw_labels(pen, shot, id, width))
   }
@@ -97,7 +105,7 @@ fn draw_labels(pen: Pen, shot: Shot, id: Int, width: F64) {
   (sill, letters) = (pane_height * terrace.scale, terrace.letters)
   (plate, lettering) = if shot.selected == id { (paper, ink) } else { ("#1d172e", paper) }
   plate_width = width + 10.0 * terrace.scale
-  room = plate_width - 6.0 * terrace.scale
+  room = room_for_name(shot)
 
   lines = lines_of(listener.person.name, terrace)
   plate_height = if terrace == :tall { 24.0 } else { 20.0 }
