@@ -40,7 +40,8 @@
   gap: 0.7rem;
 
   /* In a tall window, this keeps the street wider than it's high. */
-  height: clamp(40rem, min(100dvh, (100vw - 23rem) / 1.35 + 23rem), 64rem);
+  --page-height: clamp(40rem, min(100dvh, (100vw - 23rem) / 1.35 + 23rem), 64rem);
+  height: var(--page-height);
   max-width: 100rem;
   margin: auto;
   outline: none;
@@ -87,8 +88,21 @@ h1 { margin: 0; font-size: 1.55rem; font-style: italic; font-weight: 600; color:
   .theater { aspect-ratio: 1.42 }
 }
 
-/* On a phone, upright or on its side, the windows need a tall picture (scene/night.stet). */
-@media (max-width: 44rem), (52rem < width <= 64rem) and (max-height: 30rem) {
-  .game.bowed { height: auto }
-  .bowed .theater { height: 37.5rem; aspect-ratio: auto }
+/* After the bow the page grows before the names would shrink, and a long story scrolls in its panel. */
+@media (width > 52rem) {
+  .game.bowed { height: auto; min-height: var(--page-height) }
+  .bowed #sidebar { contain: size }
+
+  /* This is the picture's height at 1024 by 768, where the names are as small as they may be. */
+  .bowed .theater { min-height: 339.4px }
+}
+
+/* An upright tablet gives the rest of its screen to the picture and the story. */
+@media (width > 52rem) and (orientation: portrait) {
+  .game.bowed { min-height: min(100dvh, 90rem) }
+}
+
+/* Where ten names won't fit across, the windows need a tall picture (scene/night.stet). */
+@media (width <= 44rem), (52rem < width < 64rem), (width > 52rem) and (orientation: portrait) {
+  .bowed .theater { min-height: 37.5rem; aspect-ratio: auto }
 }

@@ -12,7 +12,7 @@ const pane_height = 86.0
 const returning = "#b8f0c0"
 const walls: List<Text> = ["#4a2f4c", "#34345c", "#55383f", "#2c3e52", "#45305a"]
 
-// A phone has a tall picture, with smaller windows and room for names that can be read.
+// A narrow picture is made tall, with smaller windows and room for names that can be read.
 table Terrace | columns: Int | eaves: F64 | story_height: F64 | scale: F64 | letters: F64 {
   wide        | 10           | 92.0       | 126.0             | 1.0        | 11.5
   tall        | 5            | 28.0       | 74.0              | 0.5        | 9.6

@@ -19,7 +19,7 @@ pub data Shot {
 
 pub fn Shot.x_of(self, spot: Spot) -> F64 { @width * (0.5 + spot.across) }
 
-// After the bow, style.css gives a phone a picture that's this narrow, for the windows.
+// After the bow, style.css gives the picture this shape wherever ten names won't fit across it.
 pub fn Shot.is_tall(self) -> Bool { @corner.is_over and @width < 560.0 }
 
 pub fn Shot.clock(self) -> F64 {
