@@ -114,7 +114,6 @@ fn underfoot(shot: Shot, id: Int) -> Tag? {
   listener = shot.corner.crowd[id]
   if not listener.is_present() or shot.corner.is_over { return none }
   if listener.given() > 0 { return paid }
-
   if listener.offer() == 0 { return none }
   Tag { text: "{listener.offer()}p", color: brass, y: -1.0 }
 }

@@ -7,9 +7,17 @@ pub data Shift { right: F64 = 0.0, down: F64 = 0.0 }
 
 // These are the ways that a bubble may move and still be its owner's, nearest first. Any lower, and
 // it would cover their face.
-const shifts: List<Shift> = List
-  .filled_by(11 * 13, at => Shift { right: 4.0 * F64(at % 11 - 5), down: 4.0 * F64(at / 11 - 10) })
-  .sorted_by(shift => (shift.right * shift.right + shift.down * shift.down).to_int_clamped(0, 9999))
+const shifts: List<Shift> = nearest_first()
+
+fn nearest_first() -> List<Shift> {
+  var steps = List<(Int, Int)>()
+  for down in -40..=8 by 4 {
+    for right in -20..=20 by 4 { steps.push((right, down)) }
+  }
+
+  steps.sort_by(((right, down)) => right * right + down * down)
+  steps.map(((right, down)) => Shift { right: F64(right), down: F64(down) })
+}
 
 pub fn Area.overlaps(self, other: Area) -> Bool {
   (@x - other.x).abs() < (@width + other.width) / 2.0
