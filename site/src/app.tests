@@ -1,7 +1,7 @@
 import test_tabs { BrowserTab, css, wait }
 import ./helpers {
-  all_that_shows, bow_early, figures, label_of, open_corner, open_serial, six_beats, tap_picture,
-  tell, text_of,
+  all_that_shows, bow, figures, label_of, open_corner, open_serial, six_beats, tap_picture, tell,
+  text_of,
 }
 import ./rules/helpers as rule_helpers { one_beat_into_night_two, random_telling }
 
@@ -46,7 +46,7 @@ test "whatever has been done, the page is the same after a reload" {
 test "after the bow, a reload goes straight to the lit windows" {
   tab = open_corner()
   tell(tab, six_beats)
-  bow_early(tab)
+  bow(tab, then_wait: 0ms)
   tab.reload()
   wait(500ms)
   tap_picture(tab, -0.45, 150.0)
@@ -91,7 +91,7 @@ test "the page fits a phone, and the bow brings the street back into view" {
   tab.resize(360, 640)
   tell(tab, six_beats)
   expect not tab.overflows_horizontally(css("html"))
-  bow_early(tab)
+  bow(tab)
   wait(1s)
   expect not tab.overflows_horizontally(css("html"))
   expect tab.bounding_box(css("canvas")).y >= 0.0

@@ -12,18 +12,15 @@
 import json
 import test_tabs { BrowserTab, css, open_blank_tab, wait }
 import ./performance { Step }
+import ./rules/helpers as rule_helpers { three_nights }
 import ./rules/tale { Move, Thread }
 import ./serial { Diary }
 import ./words/saltmarrow
 
-// These leave the bell resolved and the lighthouse open, with 51p on offer.
-pub const six_beats: List<Text> = [
-  "Open the stolen bell", "Deepen the stolen bell", "Open the lighthouse",
-  "Deepen the stolen bell", "Recap the stolen bell", "Resolve the stolen bell",
-]
+pub const ten_beats: List<Text> = three_nights[0].map(label_of)
 
-pub const ten_beats: List<Text> = six_beats
-  + ["Recap the lighthouse", "Pass the hat", "Deepen the lighthouse", "Open the widow's supper"]
+// These leave the bell resolved and the lighthouse open, with 51p on offer.
+pub const six_beats: List<Text> = ten_beats[..6]
 
 // Resolving the bell after these leaves Dorcas and Mr. Pomfret with nothing to stay for.
 pub const bell_twice_recapped: List<Text> = [
@@ -60,7 +57,7 @@ pub fn label_of(move: Move) -> Text {
 
 fn name_of(thread: Thread) -> Text { saltmarrow.words.mystery(thread).name }
 
-// Begins the ticket's serial, and tells these nights of it, stopping short of the last one's bow.
+// Begins a serial with crowd 7, and tells these nights, stopping short of the last one's bow.
 pub fn open_serial(nights: [List<Move>] = []) -> BrowserTab {
   tab = open_corner()
   tell(tab, ["Tell it as a serial"])
@@ -90,22 +87,24 @@ pub fn resume_serial(tab: BrowserTab, nights: [List<Move>], seed: Int = 7) {
   wait(500ms)
 }
 
-// This answers the question, if it's asked.
-pub fn bow(tab: BrowserTab) {
+// The page has to ask first just when there's more to tell.
+pub fn bow(tab: BrowserTab, then_wait: Duration = 600ms) {
+  is_early = figures(tab)[0] != "0" and tab.count(css(".resolved")) < 5
   tab.click("Take a bow")
-  if tab.is_visible("End it") { tab.click("End it") }
-  wait(600ms)
-}
-
-pub fn bow_early(tab: BrowserTab) {
-  tab.click("Take a bow")
-  tab.click("End it")
+  if is_early { tab.click("End it") }
+  expect tab.count(css(".ending")) == 1
+  wait(then_wait)
 }
 
 // Returns the beats that are left, the ring and the hat.
 pub fn figures(tab: BrowserTab) -> List<Text> { tab.texts(css(".figures dd")) }
 
 pub fn text_of(tab: BrowserTab, selector: Str) -> Text { tab.texts(css(selector)).join(" | ") }
+
+// Returns the names of the five mysteries, as their buttons have them.
+pub fn mysteries_in(tab: BrowserTab) -> List<Text> {
+  tab.texts(css(".mystery h2")).map(heading => heading.lower_ascii())
+}
 
 // Returns the small print on a button, which has to be what a screen reader is told too.
 pub fn hints_on(tab: BrowserTab, label: Str) -> Text {

@@ -1,9 +1,10 @@
 // The one serial that the browser keeps, across reloads, visits and tabs.
 import test_tabs { BrowserTab, css, wait }
 import ./helpers {
-  all_that_shows, bow, figures, label_of, open_corner, open_serial, six_beats, tell, text_of,
+  all_that_shows, bow, figures, mysteries_in, open_corner, open_serial, six_beats, tell, ten_beats,
+  text_of,
 }
-import ./rules/helpers as rule_helpers { one_beat_into_night_two, three_nights }
+import ./rules/helpers as rule_helpers { one_beat_into_night_two }
 
 with test_tabs
 
@@ -26,8 +27,8 @@ test "a new visit continues the serial as it was left, even after a whole single
 
   tab = open_corner(address: "/")
   if each(false, true) {
-    names = tab.texts(css(".mystery h2")).map(heading => heading.lower_ascii())
-    tell(tab, names.flat_map(name => ["Open {name}", "Resolve {name}"]) + ["Take a bow"])
+    tell(tab, mysteries_in(tab).flat_map(name => ["Open {name}", "Resolve {name}"]))
+    bow(tab)
   }
 
   tell(tab, ["Continue the serial"])
@@ -87,8 +88,8 @@ test "an unfinished serial is only replaced after asking, and then in every tab"
 test "two tabs that take turns tell one serial, and its hat is collected once" {
   set_time_limit(120s)
   (first, second) = (open_serial(), continued())
-  for at, move in three_nights[0] {
-    tell(if at % 2 == 0 { first } else { second }, [label_of(move)])
+  for at, beat in ten_beats {
+    tell(if at % 2 == 0 { first } else { second }, [beat])
   }
 
   bow(second)

@@ -1,7 +1,7 @@
-// The ticket's serial, played on the page.
+// A serial's nights, played on the page.
 import test_tabs { css }
 import ./helpers {
-  bow, figures, hints_on, label_of, open_corner, open_serial, six_beats, tell, text_of,
+  bow, figures, hints_on, label_of, open_corner, open_serial, six_beats, tell, ten_beats, text_of,
 }
 import ./rules/helpers as rule_helpers { one_beat_into_night_two, three_nights }
 import ./rules/tale { Move, Thread }
@@ -33,7 +33,7 @@ test "three nights are told to strangers and regulars, and judged by the leanest
   expect figures(tab) == ["10", "0 of 6", "0p"] and text_of(tab, ".people .name") == first_four
   tell(tab, six_beats)
   expect figures(tab)[1] == "11" and hints_on(tab, "Pass the hat").starts_with("50p on offer")
-  tell(tab, three_nights[0][6..].map(label_of))
+  tell(tab, ten_beats[6..])
   expect hints_on(tab, "Take a bow").ends_with(", 13 would come back")
   tell(tab, ["Take a bow"])
   expect text_of(tab, ".verdict h2") == "40p buys a bowl of soup."

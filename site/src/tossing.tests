@@ -1,4 +1,4 @@
-// The cases of the ticket that has leavers toss twopence, played on the page.
+// The twopence that's tossed by someone who has their answer and leaves, as the page shows it.
 import test_tabs { BrowserTab, css }
 import ./helpers {
   bell_twice_recapped, bow, figures, hints_on, open_corner, open_serial, tell, text_of,

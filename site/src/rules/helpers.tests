@@ -71,7 +71,8 @@ pub fn random_nights(seed: Int) -> List<List<Move>> {
   }
 }
 
-// These are the three nights of the ticket's serial, which is told to crowd 7.
+// Told to crowd 7, this serial earns 40p, 38p and 45p. The page tests' ten beats are its first
+// night.
 pub const three_nights: List<List<Move>> = [
   [
     :open(:crime), :deepen(:crime), :open(:ghost), :deepen(:crime), :recap(:crime),

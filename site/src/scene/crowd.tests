@@ -1,7 +1,7 @@
 import ../rules/corner { Corner }
-import ../rules/helpers { having_heard, satisfied_but_puzzled, three_nights }
-import ../rules/report { Report }
+import ../rules/helpers as rule_helpers { having_heard, satisfied_but_puzzled, three_nights }
 import ../rules/run { Run }
+import ./helpers { shot_of }
 import ./stage { Stage }
 import ./street
 
@@ -19,10 +19,6 @@ test "someone who had their answer walks off contented, and someone who lost int
 
 // The narrowest street is about 650 wide, and a phone's is 682.
 const widths = [640.0, 682.0, 800.0, 1074.0, 2400.0]
-
-fn shot_of(corner: Corner, stage: Stage, width: F64) -> Shot {
-  Shot { corner, stage, latest: Report {}, forecast: none, selected: none, width, is_still: true }
-}
 
 test "with the longest tag in every place, they're all apart and in the picture" {
   corner = Corner()

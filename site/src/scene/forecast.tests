@@ -1,6 +1,7 @@
 import ../rules/corner { Corner }
-import ../rules/helpers { add_someone }
+import ../rules/helpers as rule_helpers { add_someone }
 import ../rules/report { Report }
+import ./helpers { shot_of }
 import ./stage { Stage }
 import ./street
 
@@ -12,10 +13,11 @@ fn corner_of(people: Int) -> Corner {
   corner
 }
 
-fn shot_of(corner: Corner, stage: Stage, width: F64, leavers: [Int]) -> Shot {
+// The move would bore everyone.
+fn labels_for(corner: Corner, stage: Stage, width: F64, leavers: [Int]) -> List<Label> {
   ids = List.filled_by(corner.crowd.size, id => id)
   forecast = Report { reactions: Map.of(ids, id => (id, Reaction.bored)), leavers }
-  Shot { corner, stage, latest: Report {}, forecast, selected: none, width, is_still: true }
+  labels(shot_of(corner, stage, width, forecast: forecast))
 }
 
 test "with every place taken, all thirty labels are apart, in the picture and by their owners" (
@@ -24,8 +26,7 @@ test "with every place taken, all thirty labels are apart, in the picture and by
   width = each(560.0, 681.0, 1076.0, 2400.0)
   corner = corner_of(30)
   stage = Stage(corner)
-  placed =
-    labels(shot_of(corner, stage, width, List.filled_by(30, id => id).filter(id => goes[id])))
+  placed = labels_for(corner, stage, width, List.filled_by(30, id => id).filter(id => goes[id]))
   expect placed.size == 30
   for i, actor in stage.actors.reversed() {
     label = placed[i]
@@ -46,12 +47,12 @@ test "with every place taken, all thirty labels are apart, in the picture and by
 test "someone who's walking past doesn't move the label of anyone who's standing" {
   var corner = corner_of(20)
   var stage = Stage(corner)
-  before = labels(shot_of(corner, stage, 681.0, []))
+  before = labels_for(corner, stage, 681.0, [])
   for _ in 0..3 { add_someone(edit corner) }
   stage.cue(corner)
   for _ in 0..40 {
     stage.advance(0.1)
-    during = labels(shot_of(corner, stage, 681.0, []))
+    during = labels_for(corner, stage, 681.0, [])
     expect during.size == 23 and before.all(label => during.has(label))
   }
 }

@@ -2,8 +2,8 @@ import test_tabs { BrowserTab, css, wait }
 import ../helpers { bow, open_corner, resume_serial, six_beats, tap_picture, tell, text_of }
 import ../rules/corner { Corner }
 import ../rules/helpers as rule_helpers { having_heard, satisfied_but_puzzled, three_nights }
-import ../rules/report { Report }
 import ../rules/tale { Move }
+import ./helpers as scene_helpers { shot_of }
 import ./stage { Stage }
 
 test "at their window, someone who had their answer is contented, and not weary or puzzled" {
@@ -26,17 +26,7 @@ fn picture_in(tab: BrowserTab) -> (Shot, F64) {
   pixels = box.height / street.height
   var corner = Corner()
   corner.bow()
-  shot = Shot {
-    corner,
-    stage: Stage(corner),
-    latest: Report {},
-    forecast: none,
-    selected: none,
-    width: box.width / pixels,
-    is_still: true,
-  }
-
-  (shot, pixels)
+  (shot_of(corner, Stage(corner), box.width / pixels), pixels)
 }
 
 test "on a tablet or in a small window, a serial ends with names that can be read and tapped"

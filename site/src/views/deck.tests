@@ -1,7 +1,7 @@
 import test_tabs { BoundingBox, BrowserTab, css, wait }
 import ../helpers {
-  bell_twice_recapped, bow, bow_early, figures, hints_on, label_of, open_corner, press, six_beats,
-  tell, text_of,
+  bell_twice_recapped, bow, figures, hints_on, label_of, mysteries_in, open_corner, press,
+  six_beats, tell, text_of,
 }
 import ../rules/helpers as rule_helpers { random_telling }
 
@@ -50,9 +50,7 @@ test "the hat brings what was on offer, and nothing the second time" {
 
 test "a button says nothing of leaving when nobody would go" {
   tab = open_corner()
-  for heading in tab.texts(css(".mystery h2")) {
-    expect hints_on(tab, "Open {heading.lower_ascii()}") == "4 hooked"
-  }
+  for name in mysteries_in(tab) { expect hints_on(tab, "Open {name}") == "4 hooked" }
 }
 
 test "each button says how many would go, and Resolve says what would then be on offer" {
@@ -76,7 +74,7 @@ test "Resolve doesn't count the offers of those whom it would thrill and send ho
   expect hints_on(tab, "Resolve the stolen bell")
     == "7 thrilled, 3 baffled, 2 go, 4p tossed, then 8p on offer"
   tell(tab, ["Resolve the stolen bell"])
-  bow_early(tab)
+  bow(tab)
   expect figures(tab)[2] == "12p"
 }
 
@@ -147,7 +145,7 @@ test "all that the buttons say fits, with every mystery open in the tale with th
   tab.reload()
   expect tab.is_visible("Open the nine hundredth door")
   street = tab.bounding_box(css("canvas"))
-  names = tab.texts(css(".mystery h2")).map(heading => heading.lower_ascii())
+  names = mysteries_in(tab)
   tell(tab, names.map(name => "Open {name}") + ["Recap {names[0]}", "Recap {names[1]}"])
   expect tab.count(css(".leaving")) == 16 and tab.count(css(".afterward")) == 5
 
@@ -218,7 +216,7 @@ test "a serial fits too, with every mystery open, between its nights and at its 
 
   tell(tab, ["Continue the serial"])
   street = tab.bounding_box(css("canvas"))
-  tell(tab, tab.texts(css(".mystery h2")).map(heading => "Open {heading.lower_ascii()}"))
+  tell(tab, mysteries_in(tab).map(name => "Open {name}"))
   for night in 1..=3 {
     expect_it_all_fits(tab)
     expect tab.bounding_box(css("canvas")) == street
@@ -270,8 +268,8 @@ test "two clicks at one spot on any button are one move, if they come within hal
 
 test "clicks on different buttons are all moves, however quickly they come" {
   tab = open_corner()
-  for heading in tab.texts(css(".mystery h2")) {
-    tab.click("Open {heading.lower_ascii()}")
+  for name in mysteries_in(tab) {
+    tab.click("Open {name}")
     wait(100ms)
   }
 
@@ -282,7 +280,7 @@ test "an early bow asks first, and then collects" {
   tab = open_corner()
   tell(tab, six_beats + ["Take a bow", "Go on"])
   expect figures(tab)[2] == "0p"
-  bow_early(tab)
+  bow(tab)
   expect figures(tab)[2] == "51p"
   expect text_of(tab, ".spoken")
     == "As for the lighthouse, you must come back tomorrow. Good night!"
@@ -301,9 +299,7 @@ test "after the sixteenth beat there's only the bow, which needs no asking" {
 test "once all five mysteries are resolved, the page points to the bow" {
   set_time_limit(120s)
   tab = open_corner()
-  for heading in tab.texts(css(".mystery h2")) {
-    tell(tab, ["Open {heading.lower_ascii()}", "Resolve {heading.lower_ascii()}"])
-  }
+  for name in mysteries_in(tab) { tell(tab, ["Open {name}", "Resolve {name}"]) }
 
   expect text_of(tab, ".outcome").ends_with("That's the whole tale, so take your bow.")
   expect text_of(tab, ".ready b") == "Take a bow"

@@ -1,12 +1,12 @@
 import test_tabs { css, wait }
-import ../helpers { bow_early, figures, open_corner, six_beats, tap_picture, tell, text_of }
+import ../helpers { bow, figures, open_corner, six_beats, tap_picture, tell, text_of }
 
 with test_tabs
 
 test "the verdict counts the hat, the crowd and who paid" {
   tab = open_corner()
   tell(tab, six_beats)
-  bow_early(tab)
+  bow(tab)
   expect text_of(tab, ".verdict h2") == "51p buys a hot pie."
   expect text_of(tab, ".tally") == "14 stopped, 11 paid, and 0 went home with the wrong answer."
 }
@@ -14,7 +14,7 @@ test "the verdict counts the hat, the crowd and who paid" {
 test "the oddest story is shown first, and each window has its own" {
   tab = open_corner()
   tell(tab, ["Open the stolen bell", "Open the lighthouse", "Resolve the stolen bell"])
-  bow_early(tab)
+  bow(tab)
 
   // Old Kit and Lady Maud came for the lighthouse, and then heard the answer to the bell.
   muddle = "Why does the dead keeper's lamp point inland? "
@@ -38,7 +38,7 @@ test "the oddest story is shown first, and each window has its own" {
 
 test "a teller who bows before the first beat goes hungry" {
   tab = open_corner()
-  bow_early(tab)
+  bow(tab)
   expect text_of(tab, ".verdict h2") == "0p buys a good long look at the bakery."
   expect text_of(tab, ".outcome")
     == "There was no ring to pass the hat to. Tap a lit window to read the story told there."
@@ -47,7 +47,7 @@ test "a teller who bows before the first beat goes hungry" {
 test "the same crowd can be tried again, from a clean start" {
   tab = open_corner()
   tell(tab, six_beats)
-  bow_early(tab)
+  bow(tab)
   tell(tab, ["Try this crowd again"])
   expect figures(tab) == ["16", "0 of 6", "0p"] and tab.count(css(".listener")) == 0
   expect text_of(tab, ".people .name") == "Hobbs | Dorcas | Little Mo | Mr. Pomfret"
@@ -56,7 +56,7 @@ test "the same crowd can be tried again, from a clean start" {
 
 test "another tale brings its own mysteries, and a new crowd" {
   tab = open_corner()
-  bow_early(tab)
+  bow(tab)
   tell(tab, ["Tell The Last Train to Vesper", "Open the bear in first class"])
   expect text_of(tab, ".spoken").ends_with("Why is the bear in first class crying?")
   expect not text_of(tab, ".people .name").starts_with("Hobbs | Dorcas")
@@ -69,7 +69,7 @@ test "in the last tale too, every part of the page has that tale's words" {
   for mystery in ["the lighthouse", "the extra carriage"] {
     earlier = open_corner()
     tell(earlier, ["Open {mystery}", "Resolve {mystery}"])
-    bow_early(earlier)
+    bow(earlier, then_wait: 0ms)
     earlier.close()
   }
 
@@ -84,7 +84,7 @@ test "in the last tale too, every part of the page has that tale's words" {
   // Old Kit missed the cake's question, and heard its clue and its answer.
   tell(tab, ["The crowd", "Old Kit"])
   expect text_of(tab, ".question") == "Why is the queen's crown shrinking?"
-  bow_early(tab)
+  bow(tab)
   expect text_of(tab, ".spoken").starts_with("As for the shrinking crown,")
   tell(tab, ["Back to everyone", "Old Kit"])
   expect tab.texts(css(".story p"))[1..] == [
@@ -97,14 +97,14 @@ test "in the last tale too, every part of the page has that tale's words" {
 test "the best hat and the answers found are kept, and the next visit has a fresh tale" {
   earlier = open_corner()
   tell(earlier, six_beats)
-  bow_early(earlier)
+  bow(earlier)
   tell(earlier, ["Try this crowd again", "Open the lighthouse", "Resolve the lighthouse"])
-  bow_early(earlier)
+  bow(earlier, then_wait: 0ms)
   earlier.close()
 
   tab = open_corner()
   expect text_of(tab, ".spoken").starts_with("It was aboard the last train")
-  bow_early(tab)
+  bow(tab)
   expect text_of(tab, ".best") == "Your best hat: 51p"
   expect tab.texts(css(".book small"))
     == ["2 of 15 answers found", "0 of 15 answers found", "0 of 15 answers found"]
@@ -113,7 +113,7 @@ test "the best hat and the answers found are kept, and the next visit has a fres
 test "counting the hat lists each gift, and they add up to it" {
   tab = open_corner()
   tell(tab, six_beats + ["Pass the hat"])
-  bow_early(tab)
+  bow(tab)
   tell(tab, ["Count the hat"])
   expect text_of(tab, "dialog h2") == "51p in the hat"
   expect tab.texts(css("tbody td"))[..3] == ["Hobbs", "7", "10"]

@@ -1,7 +1,6 @@
 import test_tabs { css, wait }
 import ../helpers {
-  bell_twice_recapped, bow, bow_early, open_corner, open_serial, six_beats, tap_picture, tell,
-  text_of,
+  bell_twice_recapped, bow, open_corner, open_serial, six_beats, tap_picture, tell, text_of,
 }
 import ../rules/helpers as rule_helpers { one_beat_into_night_two }
 
@@ -60,7 +59,7 @@ test "someone who's thrilled, and has nothing left to wait for, had their answer
     == "7 thrilled, 3 baffled. Dorcas and Mr. Pomfret had their answer and left. "
       + "4p was tossed into the hat."
 
-  bow_early(tab)
+  bow(tab)
   tell(tab, ["Back to everyone", "Dorcas"])
   expect text_of(tab, ".summary")
     == "Heard beats 1 to 4, and had their answer and left. Gave 2p, from a purse of 12p."

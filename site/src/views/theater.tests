@@ -2,7 +2,7 @@
 // mark to the teller's left, and Old Kit is the fifth, at the ring's left end.
 import test_tabs { BrowserTab, css, wait }
 import ../helpers {
-  bell_twice_recapped, bow, bow_early, label_of, open_corner, open_serial, resume_serial, six_beats,
+  bell_twice_recapped, bow, label_of, open_corner, open_serial, resume_serial, six_beats,
   tap_picture, tell, text_of,
 }
 import ../rules/evening { Evening }
@@ -322,7 +322,7 @@ test "tossed coins fly into the hat, and their givers have a price on their wind
   expect has_coin_in_hat(tab) and not is_coin_in_the_air(tab)
 
   // Dorcas has the second window, and the twelfth to stop gave nothing.
-  bow_early(tab)
+  bow(tab)
   wait(4s)
   expect color_at(tab, -0.35, 30.0, 101.0) == brass and color_at(tab, -0.35, 30.0, 227.0) != brass
 }
@@ -347,7 +347,7 @@ test "the chalk marks turn gold when the sixth listener joins the ring" {
 test "the windows are lit in order of arrival, and only those who paid have a price on theirs" {
   tab = open_corner()
   tell(tab, six_beats)
-  bow_early(tab)
+  bow(tab)
   wait(4s)
 
   // Fourteen came, so the first four windows of the middle floor are lit.
@@ -405,7 +405,7 @@ test "on a phone the windows are five across, with large names, and each opens i
   tab = open_corner()
   tab.resize(width, height, pixel_ratio: 2.0)
   tell(tab, six_beats)
-  bow_early(tab)
+  bow(tab)
   tell(tab, ["Back to everyone"])
   wait(4s)
 
