@@ -1,5 +1,7 @@
 import test_tabs { BrowserTab, css, wait }
-import ./helpers { bow, figures, open_corner, open_serial, press, tell, ten_beats, text_of }
+import ./helpers {
+  bow, figures, mysteries_in, open_corner, open_serial, press, tell, ten_beats, text_of,
+}
 
 with test_tabs
 
@@ -9,6 +11,46 @@ fn double_click_at(tab: BrowserTab, label: Str, x: F64, y: F64) {
   wait(150ms)
   press(tab)
   wait(1s)
+}
+
+test "a double click spends one beat" {
+  tab = open_corner()
+  tab.double_click("Open the lighthouse")
+  wait(1s)
+  expect figures(tab)[0] == "15"
+}
+
+test "a slow double click on Deepen tells one clue" {
+  tab = open_corner()
+  tell(tab, ["Open the lighthouse"])
+  tab.click("Deepen the lighthouse")
+  wait(400ms)
+  tell(tab, ["Deepen the lighthouse", "Resolve the lighthouse"])
+  expect text_of(tab, ".truth") == "Because a ghost is seeing the drunkards home."
+}
+
+// After each of these moves, the top of its button is still under the pointer.
+const staying_buttons: List<Text> = [
+  "Open the stolen bell",
+  "Deepen the stolen bell",
+  "Pass the hat",
+  "Recap the stolen bell",
+]
+
+test "two clicks at one spot on any button are one move, if they come within half a second" {
+  set_time_limit(120s)
+  gap = each(0ms, 250ms, 480ms)
+  tab = open_corner()
+  tell(tab, ["Open the lighthouse", "Deepen the lighthouse"])
+  for done, label in staying_buttons {
+    tab.point_at(label, 40.0, 15.0)
+    for pause in [gap, 600ms] {
+      press(tab)
+      wait(pause)
+    }
+
+    expect figures(tab)[0] == "{13 - done}"
+  }
 }
 
 test "a double click on Take a bow leaves the ending and its thirty stories" {
@@ -115,6 +157,16 @@ test "so does one on any way out of an evening" {
   bow(tab)
   double_click_all_over(tab, ["Try this crowd again", "Tell The Last Train to Vesper"], is_finger)
   double_click_all_over(tab, ["Replace it", "Keep it"], is_finger, opener: ["Tell it as a serial"])
+}
+
+test "clicks on different buttons are all moves, however quickly they come" {
+  tab = open_corner()
+  for name in mysteries_in(tab) {
+    tab.click("Open {name}")
+    wait(100ms)
+  }
+
+  expect figures(tab)[0] == "11"
 }
 
 test "quick presses at different spots all count, even on one button" {

@@ -1,10 +1,10 @@
-// The one serial that the browser keeps, across reloads, visits and tabs.
+// What's kept across reloads, visits and tabs: each tab's evening, and the browser's one serial.
 import test_tabs { BrowserTab, css, wait }
 import ./helpers {
-  all_that_shows, bow, figures, mysteries_in, open_corner, open_serial, six_beats, tell, ten_beats,
-  text_of,
+  all_that_shows, bow, figures, label_of, mysteries_in, tap_picture, open_corner, open_serial,
+  six_beats, tell, ten_beats, text_of,
 }
-import ./rules/helpers as rule_helpers { one_beat_into_night_two }
+import ./rules/helpers as rule_helpers { one_beat_into_night_two, random_telling }
 
 with test_tabs
 
@@ -17,6 +17,69 @@ fn continued(address: Str = "/") -> BrowserTab {
 // This leaves out the tab's address.
 fn page_in(tab: BrowserTab) -> List<Text> {
   all_that_shows(tab).flat_map(screen => screen.lines()[1..].map(line => Text(line)))
+}
+
+test "a reload keeps the evening in progress" {
+  tab = open_corner()
+  tell(tab, six_beats + ["Pass the hat"])
+  tab.reload()
+  expect figures(tab) == ["9", "6", "51p"]
+}
+
+test "whatever has been done, the page is the same after a reload" {
+  set_time_limit(4m)
+  tab = open_corner()
+  evening = random_telling(7).map(label_of) + ["Take a bow"]
+  afterward: List<Text> = ["Tell The Last Train to Vesper", "Open the bear in first class"]
+  for choice in evening + afterward {
+    tell(tab, [choice])
+    before = all_that_shows(tab)
+    tab.reload()
+    expect all_that_shows(tab) == before
+  }
+}
+
+test "after the bow, a reload goes straight to the lit windows" {
+  tab = open_corner()
+  tell(tab, six_beats)
+  bow(tab, then_wait: 0ms)
+  tab.reload()
+  wait(500ms)
+  tap_picture(tab, -0.45, 150.0)
+  expect text_of(tab, ".listener h2") == "Hobbs"
+}
+
+test "each tab keeps its own evening" {
+  (first, second) = (open_corner(), open_corner())
+  tell(first, six_beats[..2])
+  tell(second, six_beats[..1])
+  first.reload()
+  second.reload()
+  expect figures(first)[0] == "14" and figures(second)[0] == "15"
+}
+
+test "an address brings the crowd that it names, whichever one the tab had" {
+  tab = open_corner(address: "/?crowd=8")
+  tell(tab, ["Open the lighthouse"])
+  tab.visit("/?crowd=7")
+  tab.click("The crowd")
+  expect text_of(tab, ".people .name") == "Hobbs | Dorcas | Little Mo | Mr. Pomfret"
+}
+
+test "a saved evening that can't be read or played gives way to a new one" {
+  tab = open_corner()
+  tell(tab, ["Open the lighthouse"])
+  saved = tab.stored(:session, "evening") else panic("a beat has been told")
+  tab.store(:session, "evening", each("nonsense", saved.replace("open", "resolve")))
+  tab.reload()
+  expect figures(tab) == ["16", "0 of 6", "0p"]
+}
+
+test "an evening can be played in a browser that won't store it" {
+  tab = open_corner()
+  tab.set_storage_full(true)
+  tell(tab, six_beats + ["Pass the hat"])
+  expect figures(tab) == ["9", "6", "51p"]
 }
 
 test "a new visit continues the serial as it was left, even after a whole single evening" {
@@ -125,6 +188,21 @@ test "what the page saved before it had serials still opens" {
   tab.reload()
   expect figures(tab)[0] == "15" and text_of(tab, ".best") == "Your best hat: 51p"
   expect tab.texts(css(".book small"))[0] == "1 of 15 answers found"
+}
+
+test "what was saved before coins were tossed is counted with them, and its records stay" {
+  tab = open_corner()
+  moves = [`{"open":"crime"}`, `{"recap":"crime"}`, `{"recap":"crime"}`, `{"resolve":"crime"}`]
+  steps = moves.map(move => `{"play":` + move + `}`)
+  start = `{"book":"saltmarrow","seed":7,`
+  tab.store(:local, "repertoire", `{"best_hat":8,"best_leanest":5}`)
+  tab.store(:local, "serial", start + `"steps":[` + steps.join(",") + `]}`)
+  tab.store(:session, "evening", start + `"has_bowed":true,"moves":[` + moves.join(",") + `]}`)
+  tab.reload()
+  expect figures(tab)[2] == "12p"
+  expect text_of(tab, ".best") == "Your best hat: 8p | Your best leanest night: 5p"
+  tell(tab, ["Continue the serial"])
+  expect text_of(tab, ".billing p") == "Night 1 of 3, crowd 7" and figures(tab)[2] == "4p"
 }
 
 test "a saved serial that can't be read or played gives way to a single evening" {

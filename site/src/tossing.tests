@@ -101,18 +101,3 @@ test "in a serial, a toss goes into that night's hat, and its giver doesn't come
   tell(tab, ["Begin night 2"])
   expect figures(tab)[2] == "0p"
 }
-
-test "what was saved before coins were tossed is counted with them, and its records stay" {
-  tab = open_corner()
-  moves = [`{"open":"crime"}`, `{"recap":"crime"}`, `{"recap":"crime"}`, `{"resolve":"crime"}`]
-  steps = moves.map(move => `{"play":` + move + `}`)
-  start = `{"book":"saltmarrow","seed":7,`
-  tab.store(:local, "repertoire", `{"best_hat":8,"best_leanest":5}`)
-  tab.store(:local, "serial", start + `"steps":[` + steps.join(",") + `]}`)
-  tab.store(:session, "evening", start + `"has_bowed":true,"moves":[` + moves.join(",") + `]}`)
-  tab.reload()
-  expect figures(tab)[2] == "12p"
-  expect text_of(tab, ".best") == "Your best hat: 8p | Your best leanest night: 5p"
-  tell(tab, ["Continue the serial"])
-  expect text_of(tab, ".billing p") == "Night 1 of 3, crowd 7" and figures(tab)[2] == "4p"
-}

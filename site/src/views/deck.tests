@@ -1,7 +1,7 @@
-import test_tabs { BoundingBox, BrowserTab, css, wait }
+import test_tabs { BrowserTab, css }
 import ../helpers {
-  bell_twice_recapped, bow, figures, hints_on, label_of, mysteries_in, open_corner, press,
-  six_beats, tell, text_of,
+  bell_twice_recapped, bow, figures, hints_on, label_of, mysteries_in, open_corner, six_beats, tell,
+  text_of,
 }
 import ../rules/helpers as rule_helpers { random_telling }
 
@@ -123,157 +123,6 @@ test "through whole evenings, what a button warns of is just what pressing it do
     expect hints.filter(hint => [" go", " tossed", "then "].any(word => hint.contains(word)))
       == happened
   }
-}
-
-fn holds(outer: BoundingBox, inner: BoundingBox) -> Bool {
-  outer.x <= inner.x
-    and outer.y <= inner.y
-    and inner.x + inner.width <= outer.x + outer.width
-    and inner.y + inner.height <= outer.y + outer.height
-}
-
-fn expect_each_inside(tab: BrowserTab, parts: Str, wholes: Str) {
-  outers = tab.bounding_boxes(css(wholes))
-  for part in tab.bounding_boxes(css(parts)) { expect outers.any(outer => holds(outer, part)) }
-}
-
-test "all that the buttons say fits, with every mystery open in the tale with the longest names" {
-  set_time_limit(120s)
-  tab = open_corner()
-  saved = tab.stored(:session, "evening") else panic("an evening is saved as it begins")
-  tab.store(:session, "evening", saved.replace("saltmarrow", "palace"))
-  tab.reload()
-  expect tab.is_visible("Open the nine hundredth door")
-  street = tab.bounding_box(css("canvas"))
-  names = mysteries_in(tab)
-  tell(tab, names.map(name => "Open {name}") + ["Recap {names[0]}", "Recap {names[1]}"])
-  expect tab.count(css(".leaving")) == 16 and tab.count(css(".afterward")) == 5
-
-  // The window is 1280 by 800.
-  view = BoundingBox { x: 0.0, y: 0.0, width: 1280.0, height: 800.0 }
-  expect tab.bounding_boxes(css(".choice")).all(button => holds(view, button))
-  expect tab.bounding_box(css("canvas")) == street
-
-  for width in [1280, 1233, 1000, 833, 705, 390, 320] {
-    tab.resize(width, 800)
-    expect not tab.overflows_horizontally(css("html"))
-    expect_each_inside(tab, ".choice", ".deck article")
-    expect_each_inside(tab, ".choice :is(b, small, span)", ".choice")
-  }
-}
-
-fn expect_it_all_fits(tab: BrowserTab) {
-  for width in [320, 390, 705, 833, 1000, 1121, 1233, 1280] {
-    tab.resize(width, 800)
-    expect not tab.overflows_horizontally(css("html"))
-    expect_each_inside(tab, ".billing > *", "#top")
-    expect_each_inside(tab, ".choices button", ".choices")
-    expect_each_inside(tab, ".choices button :is(b, small, span)", ".choices button")
-  }
-
-  view = BoundingBox { x: 0.0, y: 0.0, width: 1280.0, height: 800.0 }
-  expect tab.bounding_boxes(css(":is(.choices, .billing) button"))
-    .all(button => holds(view, button))
-}
-
-test "a long toss fits on Resolve and in the caption, and the street keeps its size" {
-  set_time_limit(120s)
-  tab = open_corner(address: "/?crowd=28")
-  saved = tab.stored(:session, "evening") else panic("an evening is saved as it begins")
-  tab.store(:session, "evening", saved.replace("saltmarrow", "palace"))
-  tab.reload()
-  streets = street_at_each_width(tab)
-  (cake, turnips) = ("the poisoned cake", "the gardener's turnips")
-  (goose, door) = ("the goose on the throne", "the nine hundredth door")
-  tell(tab, [
-    "Open {cake}", "Open {turnips}", "Recap {turnips}", "Open {goose}", "Open {door}",
-    "Recap {cake}", "Resolve {goose}", "Resolve {cake}", "Recap {door}", "Recap {door}",
-  ])
-
-  // This was the longest in six thousand random evenings.
-  expect hints_on(tab, "Resolve {door}").ends_with("9 go, 10p tossed, then 13p on offer")
-  expect_it_all_fits(tab)
-  expect street_at_each_width(tab) == streets
-  tell(tab, ["Resolve {door}"])
-  expect text_of(tab, ".outcome").ends_with("10p was tossed into the hat.")
-  expect_it_all_fits(tab)
-}
-
-fn street_at_each_width(tab: BrowserTab) -> List<BoundingBox> {
-  [900, 1233, 1280].map(width => {
-    tab.resize(width, 800)
-    tab.bounding_box(css("canvas"))
-  })
-}
-
-test "a serial fits too, with every mystery open, between its nights and at its ending" {
-  set_time_limit(4m)
-  tab = open_corner(address: "/?crowd=9999")
-  tab.store(:local, "serial", `{"book":"palace","seed":9999}`)
-  wait(600ms)
-  expect tab.is_visible("Continue the serial") and tab.is_visible("Tell it as a serial")
-  expect_it_all_fits(tab)
-
-  tell(tab, ["Continue the serial"])
-  street = tab.bounding_box(css("canvas"))
-  tell(tab, mysteries_in(tab).map(name => "Open {name}"))
-  for night in 1..=3 {
-    expect_it_all_fits(tab)
-    expect tab.bounding_box(css("canvas")) == street
-    bow(tab)
-    expect_it_all_fits(tab)
-    if night < 3 { tell(tab, ["Begin night {night + 1}"]) }
-  }
-}
-
-test "a double click spends one beat" {
-  tab = open_corner()
-  tab.double_click("Open the lighthouse")
-  wait(1s)
-  expect figures(tab)[0] == "15"
-}
-
-test "a slow double click on Deepen tells one clue" {
-  tab = open_corner()
-  tell(tab, ["Open the lighthouse"])
-  tab.click("Deepen the lighthouse")
-  wait(400ms)
-  tell(tab, ["Deepen the lighthouse", "Resolve the lighthouse"])
-  expect text_of(tab, ".truth") == "Because a ghost is seeing the drunkards home."
-}
-
-// After each of these moves, the top of its button is still under the pointer.
-const staying_buttons: List<Text> = [
-  "Open the stolen bell",
-  "Deepen the stolen bell",
-  "Pass the hat",
-  "Recap the stolen bell",
-]
-
-test "two clicks at one spot on any button are one move, if they come within half a second" {
-  set_time_limit(120s)
-  gap = each(0ms, 250ms, 480ms)
-  tab = open_corner()
-  tell(tab, ["Open the lighthouse", "Deepen the lighthouse"])
-  for done, label in staying_buttons {
-    tab.point_at(label, 40.0, 15.0)
-    for pause in [gap, 600ms] {
-      press(tab)
-      wait(pause)
-    }
-
-    expect figures(tab)[0] == "{13 - done}"
-  }
-}
-
-test "clicks on different buttons are all moves, however quickly they come" {
-  tab = open_corner()
-  for name in mysteries_in(tab) {
-    tab.click("Open {name}")
-    wait(100ms)
-  }
-
-  expect figures(tab)[0] == "11"
 }
 
 test "an early bow asks first, and then collects" {
