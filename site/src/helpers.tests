@@ -113,6 +113,35 @@ pub fn hints_on(tab: BrowserTab, label: Str) -> Text {
   shown
 }
 
+// This is what Count the hat shows. Each row has a cell for each column.
+pub data Count { heading: Text, columns: List<Text>, rows: List<List<Text>> }
+
+// Reads the dialog, which has to be open.
+pub fn count_in(tab: BrowserTab) -> Count {
+  columns = tab.texts(css("dialog th"))
+  rows = tab.texts(css("dialog td")).chunks(columns.size).map(row => row.map(cell => Text(cell)))
+  expect rows.size == tab.count(css("dialog tbody tr"))
+  Count { heading: text_of(tab, "dialog h2"), columns, rows }
+}
+
+// Opens the dialog, reads it and closes it.
+pub fn count_the_hat(tab: BrowserTab) -> Count {
+  tell(tab, ["Count the hat"])
+  count = count_in(tab)
+  tell(tab, ["Close"])
+  count
+}
+
+// Returns these columns of each row, as in "Hobbs 10".
+pub fn Count.gifts(self, wanted: [Text] = ["Listener", "Pence"]) -> List<Text> {
+  places = wanted.map(column => @columns.find(column) else panic("there's no such column"))
+  @rows.map(row => places.map(at => row[at]).join(" "))
+}
+
+pub fn Count.amounts(self) -> List<Int> {
+  @gifts(wanted: ["Pence"]).map(pence => pence.to_int() else panic("that's a number"))
+}
+
 pub fn all_that_shows(tab: BrowserTab) -> List<Text> {
   ["The tale", "The crowd"].map(pane => {
     tab.click(pane)

@@ -1,7 +1,8 @@
 // A serial's nights, played on the page.
 import test_tabs { css }
 import ./helpers {
-  bow, figures, hints_on, label_of, open_corner, open_serial, six_beats, tell, ten_beats, text_of,
+  bow, count_the_hat, figures, hints_on, label_of, open_corner, open_serial, six_beats, tell,
+  ten_beats, text_of,
 }
 import ./rules/helpers as rule_helpers { one_beat_into_night_two, three_nights }
 import ./rules/tale { Move, Thread }
@@ -55,11 +56,10 @@ test "three nights are told to strangers and regulars, and judged by the leanest
   tell(tab, three_nights[1][1..].map(label_of))
   bow(tab)
   expect figures(tab)[2] == "38p" and hints_on(tab, "Begin night 3") == "21 will come back"
-  tell(tab, ["Count the hat"])
-  expect tab.texts(css("tbody td:is(:first-child, :last-child)")).join(" ")
-    == "Hafiz 5 Tam 8 Nell 3 Tuckett 10 Lady Ottilie 6 Sister Clare 6"
+  expect count_the_hat(tab).gifts()
+    == ["Hafiz 5", "Tam 8", "Nell 3", "Tuckett 10", "Lady Ottilie 6", "Sister Clare 6"]
 
-  tell(tab, ["Close", "Begin night 3"])
+  tell(tab, ["Begin night 3"])
   expect text_of(tab, ".people .name") == "{first_four} | Hafiz | Tam | Wick | Jory"
   tell(tab, three_nights[2].map(label_of))
   expect hints_on(tab, "Take a bow") == "end, and collect 43p"

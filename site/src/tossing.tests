@@ -1,19 +1,13 @@
 // The twopence that's tossed by someone who has their answer and leaves, as the page shows it.
 import test_tabs { BrowserTab, css }
 import ./helpers {
-  bell_twice_recapped, bow, figures, hints_on, open_corner, open_serial, tell, text_of,
+  bell_twice_recapped, bow, count_the_hat, figures, hints_on, open_corner, open_serial, tell,
+  text_of,
 }
 
 with test_tabs
 
 const resolve_bell = "Resolve the stolen bell"
-
-fn counted(tab: BrowserTab) -> Text {
-  tell(tab, ["Count the hat"])
-  gifts = tab.texts(css("tbody td:is(:first-child, :last-child)")).join(" ")
-  tell(tab, ["Close"])
-  gifts
-}
 
 fn on_offer(tab: BrowserTab) -> Text { hints_on(tab, "Pass the hat").cut(',').0 }
 
@@ -36,7 +30,7 @@ test "a tossed coin is in the hat at once, and counts as any other gift does" {
   expect text_of(tab, ".outcome").starts_with("5 listeners gave 8p. Tap")
   expect text_of(tab, ".tally").starts_with("12 stopped, 7 paid,")
   expect text_of(tab, ".best") == "Your best hat: 12p"
-  expect counted(tab).starts_with("Dorcas 2 Mr. Pomfret 2 ")
+  expect count_the_hat(tab).gifts()[..2] == ["Dorcas 2", "Mr. Pomfret 2"]
 }
 
 test "someone who's thrilled as they run out of time tosses nothing" {
@@ -47,8 +41,9 @@ test "someone who's thrilled as they run out of time tosses nothing" {
   )
   expect figures(tab)[2] == "6p" and on_offer(tab) == "3p on offer"
   bow(tab)
-  expect counted(tab).starts_with("Hobbs 2 Dorcas 2 Little Mo 2 ")
-  expect not counted(tab).contains("Mr. Pomfret")
+  gifts = count_the_hat(tab).gifts()
+  expect gifts[..3] == ["Hobbs 2", "Dorcas 2", "Little Mo 2"]
+  expect not gifts.any(gift => gift.contains("Mr. Pomfret"))
 }
 
 test "confusion takes nothing off a toss" {
@@ -72,7 +67,8 @@ test "coins are tossed even when that leaves no ring" {
   expect figures(tab)[1..] == ["5 of 6", "12p"]
   bow(tab)
   expect figures(tab)[2] == "12p"
-  expect counted(tab) == "Old Kit 2 Lady Maud 2 Anselm 2 Hobbs 2 Dorcas 2 Little Mo 2"
+  expect count_the_hat(tab).gifts()
+    == ["Old Kit 2", "Lady Maud 2", "Anselm 2", "Hobbs 2", "Dorcas 2", "Little Mo 2"]
 }
 
 test "someone who's thrilled but still waiting tosses nothing, and nothing is said of tossing" {
@@ -92,7 +88,7 @@ test "in a serial, a toss goes into that night's hat, and its giver doesn't come
   tell(tab, ["Open the lighthouse"])
   bow(tab)
   expect figures(tab)[2] == "14p" and hints_on(tab, "Begin night 2") == "9 will come back"
-  expect counted(tab).starts_with("Dorcas 2 Mr. Pomfret 2 ")
+  expect count_the_hat(tab).gifts()[..2] == ["Dorcas 2", "Mr. Pomfret 2"]
   tell(tab, ["Back to everyone"])
   returning = tab.texts(css(".people:first-of-type .name"))
   expect returning.size == 9 and not returning.has("Dorcas") and not returning.has("Mr. Pomfret")

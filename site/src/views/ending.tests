@@ -109,15 +109,3 @@ test "the best hat and the answers found are kept, and the next visit has a fres
   expect tab.texts(css(".book small"))
     == ["2 of 15 answers found", "0 of 15 answers found", "0 of 15 answers found"]
 }
-
-test "counting the hat lists each gift, and they add up to it" {
-  tab = open_corner()
-  tell(tab, six_beats + ["Pass the hat"])
-  bow(tab)
-  tell(tab, ["Count the hat"])
-  expect text_of(tab, "dialog h2") == "51p in the hat"
-  expect tab.texts(css("tbody td"))[..3] == ["Hobbs", "7", "10"]
-  expect tab.texts(css("tbody td:last-child")).join(" ") == "10 6 3 6 6 6 6 3 3 1 1"
-  tab.click("Close")
-  expect tab.count(css("dialog")) == 0
-}

@@ -1,12 +1,10 @@
 import test_tabs { BrowserTab, css }
 import ../helpers {
-  bow, label_of, open_corner, open_serial, resume_serial, six_beats, tell, text_of,
+  bow, count_in, count_the_hat, label_of, open_corner, open_serial, resume_serial, six_beats, tell,
 }
 import ../rules/helpers as rule_helpers { after_bowing, random_nights, serial_after, three_nights }
 
 with test_tabs
-
-fn rows(tab: BrowserTab) -> List<Text> { tab.texts(css("tbody tr")) }
 
 // Nothing is cut short, spills out of its box or has to be swiped to.
 fn expect_full_view(tab: BrowserTab, width: Int) {
@@ -19,6 +17,16 @@ fn expect_full_view(tab: BrowserTab, width: Int) {
   }
 }
 
+test "counting the hat lists each gift, and they add up to it" {
+  tab = open_corner()
+  tell(tab, six_beats + ["Pass the hat"])
+  bow(tab)
+  count = count_the_hat(tab)
+  expect count.heading == "51p in the hat" and count.rows[0] == ["Hobbs", "7", "10"]
+  expect count.amounts() == [10, 6, 3, 6, 6, 6, 6, 3, 3, 1, 1]
+  expect tab.count(css("dialog")) == 0
+}
+
 test "on a small phone, every amount is in full view" {
   (width, height) = each((320, 568), (360, 740))
   tab = open_corner()
@@ -26,8 +34,9 @@ test "on a small phone, every amount is in full view" {
   tell(tab, six_beats)
   bow(tab)
   tell(tab, ["Count the hat"])
-  expect text_of(tab, "dialog h2") == "51p in the hat"
-  expect rows(tab)[..3] == ["Hobbs 6 10", "Dorcas 6 6", "Little Mo 6 3"]
+  count = count_in(tab)
+  expect count.heading == "51p in the hat"
+  expect count.rows[..3] == [["Hobbs", "6", "10"], ["Dorcas", "6", "6"], ["Little Mo", "6", "3"]]
   expect_full_view(tab, width)
 }
 
@@ -36,10 +45,9 @@ test "a serial's ending counts the first night's gifts, though nothing was given
   tab = open_serial()
   tell(tab, six_beats)
   bow(tab)
-  tell(tab, ["Count the hat"])
-  expect text_of(tab, "dialog h2") == "Night 1: 50p in the hat"
-  expect text_of(tab, "th") == "Listener | Beats | Pence"
-  tell(tab, ["Close"])
+  first = count_the_hat(tab)
+  expect first.heading == "Night 1: 50p in the hat"
+  expect first.columns == ["Listener", "Beats", "Pence"]
   for night in [2, 3] {
     tell(tab, ["Begin night {night}"])
     bow(tab)
@@ -47,10 +55,10 @@ test "a serial's ending counts the first night's gifts, though nothing was given
 
   tab.resize(320, 568)
   tell(tab, ["Count the hat"])
-  expect text_of(tab, "dialog h2") == "50p in all"
-  expect text_of(tab, "th") == "Listener | Night | Beats | Pence"
-  expect rows(tab)[..2] == ["Hobbs 1 6 10", "Dorcas 1 6 6"]
-  expect tab.texts(css("tbody td:nth-child(2)")) == List.filled(10, "1")
+  last = count_in(tab)
+  expect last.heading == "50p in all" and last.columns == ["Listener", "Night", "Beats", "Pence"]
+  expect last.rows[..2] == [["Hobbs", "1", "6", "10"], ["Dorcas", "1", "6", "6"]]
+  expect last.gifts(wanted: ["Night"]) == List.filled(10, "1")
   expect_full_view(tab, 320)
 }
 
@@ -58,13 +66,13 @@ test "each night's gifts are counted after its bow, and all of them after the la
   set_time_limit(120s)
   tab = open_serial(nights: three_nights[..2])
   bow(tab)
-  tell(tab, ["Count the hat"])
-  expect text_of(tab, "dialog h2") == "Night 2: 38p in the hat" and rows(tab).size == 6
-  tell(tab, ["Close", "Begin night 3"] + three_nights[2].map(label_of))
+  second = count_the_hat(tab)
+  expect second.heading == "Night 2: 38p in the hat" and second.rows.size == 6
+  tell(tab, ["Begin night 3"] + three_nights[2].map(label_of))
   bow(tab)
-  tell(tab, ["Count the hat"])
-  expect text_of(tab, "dialog h2") == "123p in all" and rows(tab).size == 23
-  gifts = tab.texts(css("tbody td:not(:nth-child(3))")).chunks(3).map(cells => cells.join(" "))
+  last = count_the_hat(tab)
+  expect last.heading == "123p in all" and last.rows.size == 23
+  gifts = last.gifts(wanted: ["Listener", "Night", "Pence"])
   for gift in ["Dorcas 1 6", "Tuckett 2 10", "Hobbs 3 10", "Lady Zenobia 3 2"] {
     expect gifts.has(gift)
   }
@@ -91,9 +99,9 @@ test "after every bow, at any width and however it's sorted, it all shows and ad
     resume_serial(tab, nights[..told], seed: seed)
     bow(tab)
     tell(tab, ["Count the hat"])
-    amounts = tab.texts(css("tbody td:last-child")).filter_map(amount => amount.to_int())
-    heading = text_of(tab, "dialog h2")
-    expect heading
+    count = count_in(tab)
+    amounts = count.amounts()
+    expect count.heading
       == if told == nights.size {
         "{amounts.sum()}p in all"
       } else {
@@ -103,9 +111,9 @@ test "after every bow, at any width and however it's sorted, it all shows and ad
     if amounts.is_empty() { continue }
     for width in [320, 360, 390, 420, 480, 705, 1280] {
       tab.resize(width, 568)
-      for column in tab.texts(css("th")) {
+      for column in count.columns {
         tab.click(css("th button", text: column))
-        expect rows(tab).size == amounts.size
+        expect count_in(tab).rows.size == amounts.size
         expect_full_view(tab, width)
       }
     }
