@@ -12,7 +12,7 @@
 import json
 import test_tabs { BrowserTab, css, open_blank_tab, wait }
 import ./performance { Step }
-import ./rules/helpers as rule_helpers { three_nights }
+import ./rules/helpers as rule_helpers { six_moves, three_nights }
 import ./rules/tale { Move, Thread }
 import ./serial { Diary }
 import ./words/saltmarrow
@@ -20,7 +20,7 @@ import ./words/saltmarrow
 pub const ten_beats: List<Text> = three_nights[0].map(label_of)
 
 // These leave the bell resolved and the lighthouse open, with 51p on offer.
-pub const six_beats: List<Text> = ten_beats[..6]
+pub const six_beats: List<Text> = six_moves.map(label_of)
 
 // Resolving the bell after these leaves Dorcas and Mr. Pomfret with nothing to stay for.
 pub const bell_twice_recapped: List<Text> = [
@@ -147,6 +147,14 @@ pub fn all_that_shows(tab: BrowserTab) -> List<Text> {
     tab.click(pane)
     tab.screen()
   })
+}
+
+// Returns the canvas's color, `right` units from a fraction of its width from the middle.
+pub fn color_at(tab: BrowserTab, across: F64, right: F64, y: F64) -> Text {
+  box = tab.bounding_box(css("canvas"))
+  pixels = box.height / 480.0
+  color = tab.color_at(css("canvas"), box.width * (0.5 + across) + right * pixels, y * pixels)
+  "{color.r.hex(2)}{color.g.hex(2)}{color.b.hex(2)}"
 }
 
 // Taps the canvas. `across` is a fraction of its width from the middle, and `y` is out of 480.

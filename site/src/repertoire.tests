@@ -1,4 +1,4 @@
-import ./rules/helpers { after_bowing, serial_after, three_nights }
+import ./rules/helpers { after_bowing, serial_after, six_moves, three_nights }
 
 fn evening_after(moves: [tale.Move]) -> Run {
   var told = Run(:single, 7)
@@ -27,6 +27,6 @@ test "a serial's answers count at each bow, and its leanest night only at the la
 
   // Neither a worse serial nor a richer single evening changes that record.
   kept.add(:saltmarrow, after_bowing(serial_after([[], [], []])))
-  kept.add(:saltmarrow, after_bowing(evening_after(three_nights[0][..6])))
+  kept.add(:saltmarrow, after_bowing(evening_after(six_moves)))
   expect (kept.best_leanest, kept.best_hat) == (38, 51)
 }

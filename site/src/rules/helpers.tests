@@ -85,6 +85,8 @@ pub const three_nights: List<List<Move>> = [
   [:open(:beast), :deepen(:gold), :deepen(:gold), :recap(:gold), :resolve(:gold)],
 ]
 
+pub const six_moves: List<Move> = three_nights[0][..6]
+
 pub const one_beat_into_night_two: List<List<Move>> = [three_nights[0], three_nights[1][..1]]
 
 // Tells these nights as a serial, and stops just short of the last one's bow.

@@ -1,4 +1,4 @@
-import ./helpers { after_bowing, one_beat_into_night_two, serial_after, three_nights }
+import ./helpers { after_bowing, one_beat_into_night_two, serial_after, six_moves, three_nights }
 import ./tale { Thread }
 
 fn names(listeners: [Listener]) -> Text { listeners.map(one => one.person.name).join(", ") }
@@ -11,7 +11,7 @@ const first_four = "Hobbs, Dorcas, Little Mo, Mr. Pomfret"
 
 test "after the first night, all but the one who lost interest will come back" {
   expect names(serial_after([]).evening.corner.crowd) == first_four
-  midway = serial_after([three_nights[0][..6]]).evening.corner
+  midway = serial_after([six_moves]).evening.corner
   expect (midway.ring(), midway.on_offer()) == (11, 50)
 
   run = after_bowing(serial_after(three_nights[..1]))

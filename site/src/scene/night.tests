@@ -1,7 +1,11 @@
 import test_tabs { BrowserTab, css, wait }
-import ../helpers { bow, open_corner, resume_serial, six_beats, tap_picture, tell, text_of }
+import ../helpers {
+  bow, color_at, open_corner, open_serial, resume_serial, six_beats, tap_picture, tell, text_of,
+}
 import ../rules/corner { Corner }
-import ../rules/helpers as rule_helpers { having_heard, satisfied_but_puzzled, three_nights }
+import ../rules/helpers as rule_helpers {
+  having_heard, one_beat_into_night_two, satisfied_but_puzzled, three_nights,
+}
 import ../rules/tale { Move }
 import ./helpers as scene_helpers { shot_of }
 import ./stage { Stage }
@@ -9,6 +13,80 @@ import ./stage { Stage }
 test "at their window, someone who had their answer is contented, and not weary or puzzled" {
   expect mood_of(satisfied_but_puzzled()) == :contented
   expect mood_of(having_heard([:hat, :hat])) == :weary
+}
+
+test "the windows are lit in order of arrival, and only those who paid have a price on theirs"
+    with test_tabs {
+  tab = open_corner()
+  tell(tab, six_beats)
+  bow(tab)
+  wait(4s)
+
+  // Fourteen came, so the first four windows of the middle floor are lit.
+  expect color_at(tab, -0.15, -30.0, 256.0) == "eab46c"
+  expect color_at(tab, -0.05, -30.0, 256.0) == "1c1730"
+
+  // Hobbs paid, and Mr. Pomfret, three windows along, didn't.
+  price = "ffd166"
+  expect color_at(tab, -0.45, 30.0, 101.0) == price and color_at(tab, -0.15, 30.0, 101.0) != price
+}
+
+// Returns a letter for each window: R if it's marked as returning, L if it's only lit, or else a
+// dot.
+fn windows(tab: BrowserTab) -> Text {
+  wait(4s)
+  List
+    .filled_by(30, id => {
+      (across, top) = (0.1 * F64(id % 10) - 0.45, 106.0 + 126.0 * F64(id / 10))
+      if color_at(tab, across, -38.0, top + 78.0) == "b8f0c0" { return Text("R") }
+      if color_at(tab, across, -32.0, top + 24.0) == "1c1730" { "." } else { "L" }
+    })
+    .join("")
+}
+
+test "the windows say who is coming back, and at last there's one for all who ever stopped"
+    with test_tabs {
+  set_time_limit(4m)
+  (nights, expected) = each(
+    (three_nights[..1], "RRRRRRRRRRRRRL................"),
+    (one_beat_into_night_two[..], "RRRRLLRRLRRRRRRR.............."),
+    (three_nights[..2], "RRRRRRRRRRRRRRRRRRRRR........."),
+    (three_nights[..], "LLLLLLLLLLLLLLLLLLLLLLLLLLLLL."),
+  )
+
+  tab = open_serial(nights: nights)
+  bow(tab)
+  expect windows(tab) == expected
+}
+
+test "on a phone the windows are five across, with large names, and each opens its own story"
+    with test_tabs {
+  set_time_limit(120s)
+  (width, height) = each((320, 640), (390, 800), (667, 375), (844, 390))
+  tab = open_corner()
+  tab.resize(width, height, pixel_ratio: 2.0)
+  tell(tab, six_beats)
+  bow(tab)
+  tell(tab, ["Back to everyone"])
+  wait(4s)
+
+  // Hobbs's H is eight pixels high or more.
+  box = tab.bounding_box(css("canvas"))
+  is_inked = List.filled_by(24, down => {
+    List
+      .filled_by(16, right => color_at(tab, -0.4, 0.5 * F64(right) - 17.0, 78.5 + F64(down)))
+      .any(color => color > "b0")
+  })
+
+  expect F64(is_inked.count(row => row)) * box.height / 480.0 >= 8.0
+  for (across, y, name) in [
+    (0.4, 60.0, "Old Kit"), (-0.4, 134.0, "Lady Maud"), (0.2, 208.0, "Bess"),
+  ] {
+    // This scrolls back up from the last card.
+    tab.hover(css("h1"))
+    tap_picture(tab, across, y)
+    expect text_of(tab, ".listener h2") == name
+  }
 }
 
 // At 1024 by 768, the type of the names has always been this many pixels high.

@@ -1,13 +1,13 @@
-// These read pixels back from the canvas. Hobbs is the first to arrive, so he stands on the chalk
-// mark to the teller's left, and Old Kit is the fifth, at the ring's left end.
+// These read the street back from the canvas. Hobbs is the first to arrive, so he stands on the
+// chalk mark to the teller's left, and Old Kit is the fifth, at the ring's left end.
 import test_tabs { BrowserTab, css, wait }
 import ../helpers {
-  bell_twice_recapped, bow, label_of, open_corner, open_serial, resume_serial, six_beats,
-  tap_picture, tell, text_of,
+  bell_twice_recapped, bow, color_at, label_of, open_corner, open_serial, resume_serial, six_beats,
+  tell,
 }
 import ../rules/evening { Evening }
 import ../rules/helpers as rule_helpers {
-  one_beat_into_night_two, random_telling, serial_after, three_nights,
+  one_beat_into_night_two, random_telling, serial_after, six_moves, three_nights,
 }
 import ../rules/listener { Reaction }
 import ../rules/report
@@ -31,14 +31,6 @@ const puzzled = "ffab98"
 const weary = "d9cfe6"
 const warning = "b3261e"
 
-// Returns the color at a point that's `right` units from a fraction of the width from the middle.
-fn color_at(tab: BrowserTab, across: F64, right: F64, y: F64) -> Text {
-  box = tab.bounding_box(css("canvas"))
-  pixels = box.height / 480.0
-  color = tab.color_at(css("canvas"), box.width * (0.5 + across) + right * pixels, y * pixels)
-  "{color.r.hex(2)}{color.g.hex(2)}{color.b.hex(2)}"
-}
-
 // Returns the color at a point that's measured from someone's feet, in the figure's own units.
 fn color_by(tab: BrowserTab, feet: (F64, F64), right: F64, up: F64) -> Text {
   size = size_at(feet)
@@ -52,6 +44,12 @@ fn color_on_label(tab: BrowserTab, feet: (F64, F64), right: F64, up: F64) -> Tex
 }
 
 fn size_at(feet: (F64, F64)) -> F64 { 0.86 + (feet.1 - 230.0) / 1000.0 }
+
+test "the street is drawn, with the teller's red coat in the middle of it" {
+  tab = open_corner()
+  wait(300ms)
+  expect color_at(tab, 0.0, 0.0, 402.0) == "96364f"
+}
 
 test "a scarf shows a favorite, and a bubble shows only the questions that were heard" {
   tab = open_corner()
@@ -223,7 +221,7 @@ test "Lady Ottilie's penny shows, so the street adds up to what's on offer" {
   set_time_limit(120s)
   tab = open_corner()
   tab.resize(1280, 800, pixel_ratio: 2.0)
-  moves = three_nights[0][..6] + [Move.open(:love), :open(:beast), :open(:gold)]
+  moves = six_moves + [Move.open(:love), :open(:beast), :open(:gold)]
   tags = tags_after(tab, Run(:single, 7), moves)
   expect tags.any(tag => tag.name == "Lady Ottilie" and tag.words == "1p")
   expect tags.filter_map(tag => tag.words.strip_suffix("p")?.to_int()).sum() == 22
@@ -249,7 +247,7 @@ test "on a phone, Hobbs's offer shows, and so does each of eight regulars' marks
 }
 
 // Moves made at random bring few offers. These bring them to every row, under long bubbles.
-const many_offers: List<Move> = three_nights[0][..6] + [
+const many_offers: List<Move> = six_moves + [
   Move.open(:love), :open(:beast), :recap(:ghost), :resolve(:ghost), :open(:gold), :recap(:love),
   :resolve(:love), :recap(:gold), :recap(:beast), :resolve(:beast),
 ]
@@ -344,20 +342,6 @@ test "the chalk marks turn gold when the sixth listener joins the ring" {
   expect is_gold == [false, true]
 }
 
-test "the windows are lit in order of arrival, and only those who paid have a price on theirs" {
-  tab = open_corner()
-  tell(tab, six_beats)
-  bow(tab)
-  wait(4s)
-
-  // Fourteen came, so the first four windows of the middle floor are lit.
-  expect color_at(tab, -0.15, -30.0, 256.0) == "eab46c"
-  expect color_at(tab, -0.05, -30.0, 256.0) == "1c1730"
-
-  // Hobbs paid, and Mr. Pomfret, three windows along, didn't.
-  expect color_at(tab, -0.45, 30.0, 101.0) == brass and color_at(tab, -0.15, 30.0, 101.0) != brass
-}
-
 test "a regular has a star, and someone who paid on an earlier night is marked as paid" {
   set_time_limit(120s)
   tab = open_serial(nights: one_beat_into_night_two)
@@ -370,60 +354,4 @@ test "a regular has a star, and someone who paid on an earlier night is marked a
   expect [hobbs, dorcas, hafiz].map(feet => color_by(tab, feet, -25.0, 73.0) == "fdf3dc")
     == [true, true, false]
   expect color_by(tab, hobbs, 0.0, 9.0) == brass and color_by(tab, dorcas, 0.0, 8.0) == "b3a6c4"
-}
-
-// Returns a letter for each window: R if it's marked as returning, L if it's only lit, or else a
-// dot.
-fn windows(tab: BrowserTab) -> Text {
-  wait(4s)
-  List
-    .filled_by(30, id => {
-      (across, top) = (0.1 * F64(id % 10) - 0.45, 106.0 + 126.0 * F64(id / 10))
-      if color_at(tab, across, -38.0, top + 78.0) == pleased { return Text("R") }
-      if color_at(tab, across, -32.0, top + 24.0) == "1c1730" { "." } else { "L" }
-    })
-    .join("")
-}
-
-test "the windows say who is coming back, and at last there's one for all who ever stopped" {
-  set_time_limit(4m)
-  (nights, expected) = each(
-    (three_nights[..1], "RRRRRRRRRRRRRL................"),
-    (one_beat_into_night_two[..], "RRRRLLRRLRRRRRRR.............."),
-    (three_nights[..2], "RRRRRRRRRRRRRRRRRRRRR........."),
-    (three_nights[..], "LLLLLLLLLLLLLLLLLLLLLLLLLLLLL."),
-  )
-
-  tab = open_serial(nights: nights)
-  bow(tab)
-  expect windows(tab) == expected
-}
-
-test "on a phone the windows are five across, with large names, and each opens its own story" {
-  set_time_limit(120s)
-  (width, height) = each((320, 640), (390, 800), (667, 375), (844, 390))
-  tab = open_corner()
-  tab.resize(width, height, pixel_ratio: 2.0)
-  tell(tab, six_beats)
-  bow(tab)
-  tell(tab, ["Back to everyone"])
-  wait(4s)
-
-  // Hobbs's H is eight pixels high or more, where it was about five.
-  box = tab.bounding_box(css("canvas"))
-  is_inked = List.filled_by(24, down => {
-    List
-      .filled_by(16, right => color_at(tab, -0.4, 0.5 * F64(right) - 17.0, 78.5 + F64(down)))
-      .any(color => color > "b0")
-  })
-
-  expect F64(is_inked.count(row => row)) * box.height / 480.0 >= 8.0
-  for (across, y, name) in [
-    (0.4, 60.0, "Old Kit"), (-0.4, 134.0, "Lady Maud"), (0.2, 208.0, "Bess"),
-  ] {
-    // This scrolls back up from the last card.
-    tab.hover(css("h1"))
-    tap_picture(tab, across, y)
-    expect text_of(tab, ".listener h2") == name
-  }
 }
