@@ -1,6 +1,7 @@
 import test_tabs { BrowserTab, css, wait }
 import ./helpers {
-  bow, figures, mysteries_in, open_corner, open_serial, press, tell, ten_beats, text_of,
+  bow, count_in, figures, mysteries_in, open_corner, open_serial, press, six_beats, tap_picture,
+  tell, ten_beats, text_of,
 }
 
 with test_tabs
@@ -169,6 +170,21 @@ test "clicks on different buttons are all moves, however quickly they come" {
   expect figures(tab)[0] == "11"
 }
 
+test "presses are at one spot within 10 pixels of a mouse, or 24 of a finger" {
+  tab = open_corner()
+  tell(tab, ["Open the lighthouse"])
+  for (apart, is_finger, beats_left) in [
+    (8.0, false, "14"), (14.0, false, "12"), (20.0, true, "11"), (30.0, true, "9"),
+  ] {
+    box = tab.bounding_box("Recap the lighthouse")
+    press_spot(tab, box.x + 40.0, box.y + 15.0, is_finger)
+    wait(150ms)
+    press_spot(tab, box.x + 40.0 + apart, box.y + 15.0, is_finger)
+    wait(1s)
+    expect figures(tab)[0] == beats_left
+  }
+}
+
 test "quick presses at different spots all count, even on one button" {
   tab = open_corner()
   tell(tab, ["Open the lighthouse"])
@@ -195,4 +211,42 @@ test "quick presses at one spot page through the listeners" {
     wait(100ms)
     expect text_of(tab, ".listener h2") == name
   }
+}
+
+test "both halves of a double click count on Sound, and on a heading of the gifts" {
+  tab = open_corner()
+  double_click_at(tab, "Sound", 15.0, 15.0)
+  expect tab.attribute("Sound", "aria-pressed") == "true"
+  tell(tab, six_beats)
+  bow(tab)
+  tell(tab, ["Count the hat"])
+  double_click_at(tab, css("th button", text: "Pence"), 15.0, 10.0)
+  count = count_in(tab)
+  expect count.gifts()[..2] == ["Hobbs 10", "Dorcas 6"] and count.amounts()[9..] == [1, 1]
+}
+
+test "both halves count on the picture, where they may fall on two windows" {
+  tab = open_corner()
+  bow(tab, then_wait: 4s)
+  for (across, name) in [(-0.402, "Hobbs"), (-0.398, "Dorcas")] {
+    tap_picture(tab, across, 150.0)
+    wait(150ms)
+    expect text_of(tab, ".listener h2") == name
+  }
+}
+
+test "a key makes no move on a button that has just made one, but does on any other" {
+  tab = open_corner()
+  tell(tab, ["Open the lighthouse"])
+  tab.click("Recap the lighthouse")
+  wait(300ms)
+  tab.press_in("Recap the lighthouse", "enter")
+  expect figures(tab)[0] == "14"
+  tab.press_in("Open the stolen bell", "enter")
+  expect figures(tab)[0] == "13"
+
+  // The press that was dropped doesn't lengthen the wait.
+  wait(250ms)
+  tab.press_in("Recap the lighthouse", "enter")
+  expect figures(tab)[0] == "12"
 }

@@ -1,5 +1,5 @@
 // What's kept across reloads, visits and tabs: each tab's evening, and the browser's one serial.
-import test_tabs { BrowserTab, css, wait }
+import test_tabs { BrowserTab, css, open_tab, wait }
 import ./helpers {
   all_that_shows, bow, figures, label_of, mysteries_in, tap_picture, open_corner, open_serial,
   six_beats, tell, ten_beats, text_of,
@@ -175,6 +175,30 @@ test "a question that was asked on one night can't end the next" {
   tell(second, ["Begin night 2"])
   tell(first, ["End it"])
   expect text_of(first, ".billing p") == "Night 2 of 3, crowd 7" and first.is_visible("Take a bow")
+}
+
+test "an evening and a serial are stored in just these forms, which bring them back" {
+  evening =
+    `{"book":"saltmarrow","seed":7,"moves":[{"open":"ghost"},{"deepen":"ghost"}],"has_bowed":true}`
+  serial = `{"book":"saltmarrow","seed":7,"steps":[{"play":{"open":"crime"}},"bow","next_night"]}`
+  earlier = open_corner()
+  tell(earlier, ["Open the lighthouse", "Deepen the lighthouse"])
+  bow(earlier)
+  tell(earlier, ["Tell it as a serial", "Open the stolen bell"])
+  bow(earlier)
+  tell(earlier, ["Begin night 2"])
+  expect earlier.stored(:session, "evening") == evening
+  expect earlier.stored(:local, "serial") == serial
+
+  tab = open_tab("/?crowd=7", browser: "another")
+  tab.store(:session, "evening", evening)
+  tab.store(:local, "serial", serial)
+  tab.reload()
+  expect figures(tab)[0] == "14" and text_of(tab, ".tally").starts_with("7 stopped,")
+  tell(tab, ["Continue the serial"])
+  expect text_of(tab, ".billing b") == "Night 2 of 3"
+  expect text_of(tab, ".open h2") == "The stolen bell"
+  expect text_of(tab, ".outcome") == "4 regulars and 2 strangers have stopped."
 }
 
 test "what the page saved before it had serials still opens" {

@@ -1,8 +1,8 @@
 // A serial's nights, played on the page.
 import test_tabs { css }
 import ./helpers {
-  bow, count_the_hat, figures, hints_on, label_of, open_corner, open_serial, six_beats, tell,
-  ten_beats, text_of,
+  bow, count_in, count_the_hat, figures, hints_on, label_of, open_corner, open_serial, six_beats,
+  tell, ten_beats, text_of,
 }
 import ./rules/helpers as rule_helpers { one_beat_into_night_two, three_nights }
 import ./rules/tale { Move, Thread }
@@ -106,8 +106,50 @@ test "a tale that's all told on the first night has no second, and its leanest n
   expect not tab.is_visible("Begin night 2")
   expect text_of(tab, ".verdict h2") == "0p buys a good long look at the bakery."
   expect tab.texts(css(".hats li"))[2].starts_with("Night 3, untold: 0p")
+  count = count_the_hat(tab)
+  expect count.heading.ends_with("p in all") and count.columns.has("Night")
   tell(tab, ["Back to everyone"])
   for word in ["come back", "coming back", "going back"] {
     expect not tab.screen().lower_ascii().contains(word)
   }
+}
+
+test "a tale that's all told on the second night is counted over both, with the third untold" {
+  set_time_limit(120s)
+  second: List<Move> = [
+    :deepen(:ghost), :recap(:ghost), :resolve(:ghost), :open(:gold), :open(:beast), :resolve(:love),
+    :resolve(:gold), :resolve(:beast),
+  ]
+
+  tab = open_serial(nights: [three_nights[0], second])
+  bow(tab)
+  expect text_of(tab, ".spoken") == "And that's how it was, or near enough. Good night!"
+  expect tab.texts(css(".hats li")).map(night => Text(night.cut_text(" buys").0))
+    == ["Night 1: 40p", "Night 2: 10p", "Night 3, untold: 0p"]
+  expect text_of(tab, ".tally")
+    == "That's 50p in all. 22 stopped, 12 paid, and 7 went home with the wrong answer."
+  count = count_the_hat(tab)
+  expect count.heading == "50p in all" and count.rows.size == 12
+  expect count.gifts(wanted: ["Night", "Listener", "Pence"]).filter(gift => gift.starts_with("2"))
+    == ["2 Hafiz 3", "2 Tam 6", "2 Nell 1"]
+}
+
+test "a serial in which nothing is told still has three nights, and nothing to count" {
+  tab = open_serial()
+  bow(tab)
+  expect text_of(tab, ".spoken")
+    == "There's more to tell, so you must come back tomorrow. Good night!"
+  tell(tab, ["Count the hat"])
+  expect count_in(tab).heading == "Night 1: 0p in the hat"
+  expect tab.is_visible("Nobody gave anything.")
+  tell(tab, ["Close"])
+  for night in [2, 3] {
+    tell(tab, ["Begin night {night}"])
+    bow(tab)
+  }
+
+  expect text_of(tab, ".spoken") == "And nothing whatever happened. Good night!"
+  expect text_of(tab, ".tally").starts_with("That's 0p in all. 8 stopped,")
+  tell(tab, ["Count the hat"])
+  expect count_in(tab).heading == "0p in all" and tab.is_visible("Nobody gave anything.")
 }

@@ -59,6 +59,18 @@ test "the windows say who is coming back, and at last there's one for all who ev
   expect windows(tab) == expected
 }
 
+test "there are ten windows across at 1024 by 768, and five at 1023" with test_tabs {
+  (width, top_right) = each((1024, "Sister Agnes"), (1023, "Old Kit"))
+  tab = open_corner()
+  tab.resize(width, 768)
+  tell(tab, six_beats)
+  bow(tab, then_wait: 4s)
+
+  // This is in the top floor of either shape.
+  tap_picture(tab, 0.45, 98.0)
+  expect text_of(tab, ".listener h2") == top_right
+}
+
 test "on a phone the windows are five across, with large names, and each opens its own story"
     with test_tabs {
   set_time_limit(120s)
