@@ -2,9 +2,9 @@
 import browser
 import ../rules/listener { Listener }
 import ../rules/tale { Thread }
+import ./area as areas { Area }
 import ./emblem
 import ./paint { Pen, at, block, disc, ink, line, paper, shape, tag, write }
-import ./spacing { Area }
 
 // Someone with this many beats to spare, or fewer, is shown an hourglass.
 const hurry = 2
@@ -32,7 +32,7 @@ pub fn draw(pen: Pen, listener: Listener, room: F64) {
 pub fn area(listener: Listener, room: F64) -> Area {
   width = width_for(thoughts_of(listener))
   shrink = min(room / width, 1.0)
-  Area { x: 0.0, y: -17.0 * shrink, width: width * shrink, height: 26.0 * shrink }
+  Area { x: 0.0, bottom: -4.0 * shrink, width: width * shrink, height: 26.0 * shrink }
 }
 
 fn width_for(thoughts: [Thought]) -> F64 { thought_width * F64(max(thoughts.size, 1)) + 4.0 }

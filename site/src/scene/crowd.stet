@@ -1,12 +1,13 @@
 // Draws the listeners where the stage has them.
 import browser
 import ../rules/listener { Departure, Listener }
+import ./area { Area, Shift }
 import ./bubble
 import ./figure { Face, Pose, color_for, face_for }
 import ./paint { Pen, at, brass, glow, hoop, ink, line, oval, paper, scatter, shape, tag }
 import ./places { Spot }
 import ./shot { Shot }
-import ./spacing { Area, Shift }
+import ./spacing
 import ./stage { Actor }
 
 // This is a fraction of the picture's width.
@@ -22,7 +23,8 @@ fn Tag.draw(self, pen: Pen) {
 }
 
 fn Tag.area(self) -> Area {
-  Area { x: 0.0, y: @y, width: @size * paint.tag_width(@text), height: @size * paint.tag_height }
+  height = @size * paint.tag_height
+  Area { x: 0.0, bottom: @y + height / 2.0, width: @size * paint.tag_width(@text), height }
 }
 
 pub fn draw(pen: Pen, shot: Shot) {
@@ -81,7 +83,7 @@ fn draw_overhead(pen: Pen, shot: Shot, actor: Actor) {
 fn overhead_area(shot: Shot, actor: Actor) -> Area {
   listener = shot.corner.crowd[actor.id]
   own = remark(shot, actor.id)?.area() else bubble.area(listener, shot.width * widest_bubble)
-  in_picture(shot, actor.spot, Area { ..own, y: own.y - figure.height_of(listener.person) })
+  in_picture(shot, actor.spot, own.moved(Shift { down: -figure.height_of(listener.person) }))
 }
 
 fn underfoot_area(shot: Shot, actor: Actor) -> Area? {
@@ -146,7 +148,7 @@ fn in_picture(shot: Shot, spot: Spot, own: Area) -> Area {
   scale = spot.scale()
   Area {
     x: shot.x_of(spot) + own.x * scale,
-    y: spot.y + own.y * scale,
+    bottom: spot.y + own.bottom * scale,
     width: own.width * scale,
     height: own.height * scale,
   }

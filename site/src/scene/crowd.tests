@@ -27,7 +27,7 @@ test "with the longest tag in every place, they're all apart and in the picture"
   tags = places.rows.flat_map(row => row.map(spot => in_picture(shot, spot, longest.area())))
   for at, area in tags {
     expect area.width / 2.0 <= area.x <= shot.width - area.width / 2.0
-    expect area.y + area.height / 2.0 <= street.height
+    expect area.bottom <= street.height
     expect not tags[..at].any(other => area.overlaps(other))
   }
 }

@@ -29,17 +29,18 @@ test "with every place taken, all thirty labels are apart, in the picture and by
   placed = labels_for(corner, stage, width, List.filled_by(30, id => id).filter(id => goes[id]))
   expect placed.size == 30
   for i, actor in stage.actors.reversed() {
-    label = placed[i]
-    expect label.x == width * (0.5 + actor.spot.across)
-    expect (label.exit is not none) == goes[actor.id]
-    expect label.width / 2.0 <= label.x <= width - label.width / 2.0
-    expect 0.0 <= label.top() and label.bottom <= street.height
+    space = placed[i].area
+    expect space.x == width * (0.5 + actor.spot.across)
+    expect (placed[i].exit is not none) == goes[actor.id]
+    expect space.height == if goes[actor.id] { 46.0 } else { 23.0 }
+    expect space.width / 2.0 <= space.x <= width - space.width / 2.0
+    expect 0.0 <= space.top() and space.bottom <= street.height
 
     // Only the last six places are so close together that a label may have to move.
-    if actor.id < 24 { expect actor.spot.y - label.bottom < 13.0 }
-    for other in placed[..i] {
-      is_beside = (label.x - other.x).abs() >= label.width
-      expect is_beside or label.bottom <= other.top() or other.bottom <= label.top()
+    if actor.id < 24 { expect actor.spot.y - space.bottom < 13.0 }
+    for other in placed[..i].map(label => label.area) {
+      is_beside = (space.x - other.x).abs() >= space.width
+      expect is_beside or space.bottom <= other.top() or other.bottom <= space.top()
     }
   }
 }

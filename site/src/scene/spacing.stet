@@ -1,9 +1,5 @@
 // Keeps what's over people's heads clear of the offers and marks at the feet of those behind.
-
-// `x` and `y` are its middle.
-pub data Area { x: F64, y: F64, width: F64, height: F64 }
-
-pub data Shift { right: F64 = 0.0, down: F64 = 0.0 }
+import ./area { Area, Shift }
 
 // These are the ways that a bubble may move and still be its owner's, nearest first. Any lower, and
 // it would cover their face.
@@ -17,15 +13,6 @@ fn nearest_first() -> List<Shift> {
 
   steps.sort_by(((right, down)) => right * right + down * down)
   steps.map(((right, down)) => Shift { right: F64(right), down: F64(down) })
-}
-
-pub fn Area.overlaps(self, other: Area) -> Bool {
-  (@x - other.x).abs() < (@width + other.width) / 2.0
-    and (@y - other.y).abs() < (@height + other.height) / 2.0
-}
-
-pub fn Area.moved(self, shift: Shift) -> Area {
-  Area { ..self, x: @x + shift.right, y: @y + shift.down }
 }
 
 // Returns a shift for each bubble. One that meets a tag goes to the nearest clear space in a
@@ -48,7 +35,7 @@ pub fn make_way(bubbles: [Area], tags: [Area], width: F64) -> List<Shift> {
   chosen
 }
 
-fn is_clear(area: Area, others: [Area], width: F64) -> Bool {
-  area.width / 2.0 <= area.x <= width - area.width / 2.0
-    and not others.any(other => area.overlaps(other))
+fn is_clear(space: Area, others: [Area], width: F64) -> Bool {
+  space.width / 2.0 <= space.x <= width - space.width / 2.0
+    and not others.any(other => space.overlaps(other))
 }
