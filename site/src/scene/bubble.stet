@@ -2,7 +2,7 @@
 import browser
 import ../rules/listener { Listener }
 import ../rules/tale { Thread }
-import ./area as areas { Area }
+import ./area { Area }
 import ./emblem
 import ./paint { Pen, at, block, disc, ink, line, paper, shape, tag, write }
 
@@ -13,6 +13,16 @@ const thought_width = 23.0
 
 type Thought = question(Thread) | confusion | hourglass
 
+// Its origin is just above the hat. Someone who has heard nothing yet is marked "new" instead.
+pub type Bubble { is_new: Bool, thoughts: List<Thought>, width: F64, shrink: F64 }
+
+// A busy mind's bubble shrinks to fit `room`.
+pub fn Bubble.new(listener: Listener, room: F64) -> Bubble {
+  thoughts = thoughts_of(listener)
+  width = thought_width * F64(max(thoughts.size, 1)) + 4.0
+  Bubble { is_new: listener.heard.is_empty(), thoughts, width, shrink: min(room / width, 1.0) }
+}
+
 fn thoughts_of(listener: Listener) -> List<Thought> {
   var thoughts = listener.waiting_for().map(thread => Thought.question(thread))
   if listener.confusion > 0 { thoughts.push(:confusion) }
@@ -20,22 +30,15 @@ fn thoughts_of(listener: Listener) -> List<Thought> {
   thoughts
 }
 
-// The origin is just above the hat. A busy mind's bubble shrinks to fit `room`.
-pub fn draw(pen: Pen, listener: Listener, room: F64) {
-  if listener.heard.is_empty() { return tag(pen, "new", "#d9cfe6", 0.0, -12.0) }
-  thoughts = thoughts_of(listener)
-  width = width_for(thoughts)
-  at(pen, 0.0, 0.0, min(room / width, 1.0), () => draw_bubble(pen, thoughts, width))
+// This leaves out the tail. "New" is given the room of the bubble that it stands in for.
+pub fn Bubble.area(self) -> Area {
+  Area { x: 0.0, bottom: -4.0 * @shrink, width: @width * @shrink, height: 26.0 * @shrink }
 }
 
-// This is from the same origin, and leaves out the bubble's tail.
-pub fn area(listener: Listener, room: F64) -> Area {
-  width = width_for(thoughts_of(listener))
-  shrink = min(room / width, 1.0)
-  Area { x: 0.0, bottom: -4.0 * shrink, width: width * shrink, height: 26.0 * shrink }
+pub fn Bubble.draw(self, pen: Pen) {
+  if @is_new { return tag(pen, "new", "#d9cfe6", 0.0, -12.0) }
+  at(pen, 0.0, 0.0, @shrink, () => draw_bubble(pen, @thoughts, @width))
 }
-
-fn width_for(thoughts: [Thought]) -> F64 { thought_width * F64(max(thoughts.size, 1)) + 4.0 }
 
 fn draw_bubble(pen: Pen, thoughts: [Thought], width: F64) {
   block(pen, paper, -width / 2.0, -30.0, width, 26.0, corner: 13.0)

@@ -49,7 +49,7 @@ pub fn draw(pen: Pen, shot: Shot) {
     x = (F64(id % terrace.columns) + 0.5) * column_width
     y = terrace.eaves + 14.0 * terrace.scale + F64(id / terrace.columns) * terrace.story_height
     at(pen, x, y, terrace.scale, () => draw_window(pen, shot, id, min(width / terrace.scale, 84.0)))
-    at(pen, x, y, 1.0, () => draw_labels(pen, shot, id, width))
+    at(pen, x, y, 1.0, () => draw_name_and_marks(pen, shot, id, width))
   }
 }
 
@@ -99,7 +99,7 @@ fn draw_window(pen: Pen, shot: Shot, id: Int, width: F64) {
 }
 
 // These have the same origin, and keep their size however small the window is.
-fn draw_labels(pen: Pen, shot: Shot, id: Int, width: F64) {
+fn draw_name_and_marks(pen: Pen, shot: Shot, id: Int, width: F64) {
   listener = shot.folk.get(id) else return
   terrace = terrace_in(shot)
   (sill, letters) = (pane_height * terrace.scale, terrace.letters)

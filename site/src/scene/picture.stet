@@ -5,7 +5,9 @@ import ./emblem
 import ./forecast
 import ./hat
 import ./night
+import ./overlay
 import ./paint { Pen, at, block, faded, hoop }
+import ./reach
 import ./shot { Shot }
 import ./street
 import ./teller
@@ -38,9 +40,9 @@ pub fn draw(pen: Pen, shot: Shot) {
 // Returns the id of the listener who's drawn at this point.
 pub fn listener_at(shot: Shot, x: F64, y: F64) -> Int? {
   if is_night(shot) { return night.listener_at(shot, x, y) }
-  if not shot.is_tall() { return crowd.listener_at(shot, x, y) }
+  if not shot.is_tall() { return reach.listener_at(shot, x, y) }
   shrink = shot.width / phone_street
-  crowd.listener_at(Shot { ..shot, width: phone_street }, x / shrink, y / shrink)
+  reach.listener_at(Shot { ..shot, width: phone_street }, x / shrink, y / shrink)
 }
 
 fn is_night(shot: Shot) -> Bool {
@@ -53,7 +55,7 @@ fn draw_corner(pen: Pen, shot: Shot) {
   crowd.draw(pen, shot)
   at(pen, shot.width / 2.0, 474.0, 1.0, () => teller.draw(pen, flourish(shot), shot.clock()))
   hat.draw(pen, shot)
-  crowd.draw_labels(pen, shot)
+  overlay.draw(pen, shot)
 
   // This comes last, so that nothing covers it.
   forecast.draw(pen, shot)

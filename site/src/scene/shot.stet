@@ -1,6 +1,8 @@
 import ../rules/corner { Corner }
 import ../rules/listener { Listener, Reaction }
 import ../rules/report { Report }
+import ./area { Area }
+import ./paint { Pen, at }
 import ./places { Spot }
 import ./stage { Stage, reaction_seconds }
 
@@ -18,6 +20,22 @@ pub data Shot {
 }
 
 pub fn Shot.x_of(self, spot: Spot) -> F64 { @width * (0.5 + spot.across) }
+
+// Draws from this spot, at the size that things are there.
+pub fn Shot.draw_at(self, pen: Pen, spot: Spot, draw: fn()) {
+  at(pen, @x_of(spot), spot.y, spot.scale(), () => draw())
+}
+
+// Returns where `draw_at` would put this.
+pub fn Shot.area_at(self, spot: Spot, own: Area) -> Area {
+  scale = spot.scale()
+  Area {
+    x: @x_of(spot) + own.x * scale,
+    bottom: spot.y + own.bottom * scale,
+    width: own.width * scale,
+    height: own.height * scale,
+  }
+}
 
 // After the bow, style.css gives the picture this shape wherever ten names won't fit across it.
 pub fn Shot.is_tall(self) -> Bool { @corner.is_over and @width < 560.0 }
