@@ -91,7 +91,7 @@ pub fn Evening.at(take empty: Corner, due: [Listener]) -> Evening {
 }
 
 // Returns everyone in town, in the order in which this seed brings them.
-pub fn townsfolk(edit rng: random.Rng) -> List<Person> {
+fn townsfolk(edit rng: random.Rng) -> List<Person> {
   claim result.size == town_size and result.all_distinct(person => person.name)
 
   // Each kind of mystery has the same number of admirers.

@@ -1,7 +1,6 @@
 // One tale's run of nights on the corner. A single evening is a run of one.
-import random
 import ./corner { Corner, Format }
-import ./evening { Evening, town_size, townsfolk }
+import ./evening { Evening, town_size }
 import ./listener { Listener }
 import ./person { Person }
 import ./tale { Beat, Move, Thread, is_answered }
@@ -54,10 +53,11 @@ pub fn Run.new(format: Format, seed: Int) -> Run {
   claim terminates
   claim result.past.is_empty() and result.evening.corner.format == format
 
-  var rng = random.new(seed)
-  town = townsfolk(edit rng)
+  // A crowd's number brings the same people in the same order, to an evening or to a serial.
+  single = Evening(seed)
+  town = single.callers.map(caller => caller.person)
   evening = match format {
-    :single => Evening(seed)
+    :single => single
     :serial => Evening.at(Corner(format: format), due_after([], town))
   }
 
