@@ -2,12 +2,12 @@
 // reads it.
 import router
 import storage
-import ./performance { Bookmark, Performance, Step }
+import ./performance { Performance, Step }
 import ./repertoire { Repertoire }
 import ./rules/report
 import ./rules/tale { Move }
+import ./saves { Bookmark, Diary }
 import ./scene/stage { Stage }
-import ./serial { Diary, Serial }
 import ./sound
 import ./tune
 import ./words/book { Book }
@@ -37,9 +37,8 @@ live kept_serial = @saved_serial.value?.resume()
 
 pub live is_serial_unsaved = @saved_serial.has_failed
 
-pub live unfinished_serial = if @kept_serial is some(found)
-    and not found.performance.run.is_finished() {
-  some(found.performance)
+pub live unfinished_serial = if @kept_serial is some(found) and not found.run.is_finished() {
+  some(found)
 } else {
   none
 }
@@ -49,7 +48,7 @@ var single = first_performance()
 // While this tab is in a serial, its single evening waits as it was left.
 var told_serial = first_serial()
 
-live tonight = @told_serial?.performance else @single
+live tonight = @told_serial else @single
 pub var staging = Stage(@tonight.run.evening.corner)
 
 // This is the move whose button is under the pointer, or has the focus.
@@ -75,9 +74,9 @@ pub live latest = @tonight.latest
 pub live forecast = if @considered is some(move) { report.forecast(@evening, move) } else { none }
 
 task keep_place {
-  restart on @single.bookmark()
+  restart on Bookmark.of(@single)
 
-  @saved_place.set(@single.bookmark())
+  @saved_place.set(Bookmark.of(@single))
 }
 
 task keep_format {
@@ -95,9 +94,9 @@ fn first_performance() -> Performance {
   Performance(@kept.least_told(), crowd_in_address() else Random.below(crowds))
 }
 
-fn first_serial() -> Serial? {
+fn first_serial() -> Performance? {
   found = try @kept_serial
-  if @was_in_serial.value and suits_address(found.diary.seed) { found } else { none }
+  if @was_in_serial.value and suits_address(found.seed) { found } else { none }
 }
 
 fn crowd_in_address() -> Int? { router.query("crowd")?.to_int() }
@@ -139,14 +138,16 @@ fn go_on(step: Step) -> Bool {
   @saved_serial.read_again()
   catch_up()
   if @told_serial != told or not told.go_on(step) { return false }
-  @saved_serial.set(told.diary)
+  @saved_serial.set(Diary.of(told))
   @told_serial = told
   true
 }
 
 // A tab that's in the serial follows the moves that are made in any other.
 fn catch_up() {
-  if @told_serial is some(told) and @kept_serial is some(found) and found.diary != told.diary {
+  if @told_serial is some(told)
+      and @kept_serial is some(found)
+      and Diary.of(found) != Diary.of(told) {
     continue_serial()
   }
 }

@@ -14,7 +14,7 @@ import test_tabs { BrowserTab, css, open_blank_tab, wait }
 import ./performance { Step }
 import ./rules/helpers as rule_helpers { six_moves, three_nights }
 import ./rules/tale { Move, Thread }
-import ./serial { Diary }
+import ./saves { Diary }
 import ./words/saltmarrow
 
 pub const ten_beats: List<Text> = three_nights[0].map(label_of)
