@@ -168,6 +168,14 @@ test "two tabs that move at the same moment end up in the same serial" {
   expect figures(first)[0] != "10" and page_in(first) == page_in(second)
 }
 
+test "a tab that slept through a move catches up at its next press, and saves over nothing" {
+  tab = open_serial()
+  missed = `{"book":"saltmarrow","seed":7,"steps":[{"play":{"open":"love"}}]}`
+  tab.store(:local, "serial", missed, is_heard: false)
+  tell(tab, ["Open the lighthouse"])
+  expect text_of(tab, ".open h2") == "The widow's supper" and tab.stored(:local, "serial") == missed
+}
+
 test "a question that was asked on one night can't end the next" {
   (first, second) = (open_serial(), continued())
   first.click("Take a bow")

@@ -1,5 +1,6 @@
 // What the evening, the night or the whole serial came to.
 import ../game
+import ../keeping
 import ../repertoire { answers_in_a_tale }
 import ../words/book { Book }
 import ../words/verdict
@@ -73,9 +74,9 @@ view Again() {
       <SerialButton/>
       <CountButton/>
       <div class="records">
-        <p class="best">"Your best hat: {game.kept.best_hat}p"</p>
-        if game.is_serial or game.kept.best_leanest > 0 {
-          <p class="best">"Your best leanest night: {game.kept.best_leanest}p"</p>
+        <p class="best">"Your best hat: {keeping.records.best_hat}p"</p>
+        if game.is_serial or keeping.records.best_leanest > 0 {
+          <p class="best">"Your best leanest night: {keeping.records.best_leanest}p"</p>
         }
       </div>
     </footer>
@@ -94,6 +95,6 @@ view BookButton(choice: Book) {
 
   <button class="book" aria-label="Tell {@title}" on.click={game.start_another(choice)}>
     <b>{@title}</b>
-    <small>"{game.kept.found_in(choice)} of {answers_in_a_tale} answers found"</small>
+    <small>"{keeping.records.found_in(choice)} of {answers_in_a_tale} answers found"</small>
   </button>
 }
