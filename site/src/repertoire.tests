@@ -1,10 +1,4 @@
-import ./rules/helpers { after_bowing, serial_after, six_moves, three_nights }
-
-fn evening_after(moves: [tale.Move]) -> Run {
-  var told = Run(:single, 7)
-  for move in moves { _ = told.play(move) }
-  told
-}
+import ./rules/helpers { after_bowing, evening_after, serial_after, six_moves, three_nights }
 
 test "an answer counts once, in its own tale and at its own depth" {
   var kept = Repertoire {}

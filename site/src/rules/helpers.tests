@@ -89,6 +89,13 @@ pub const six_moves: List<Move> = three_nights[0][..6]
 
 pub const one_beat_into_night_two: List<List<Move>> = [three_nights[0], three_nights[1][..1]]
 
+// Tells these moves to crowd 7 as a single evening, and stops short of the bow.
+pub fn evening_after(moves: [Move]) -> Run {
+  var told = Run(:single, 7)
+  for move in moves { _ = told.play(move) }
+  told
+}
+
 // Tells these nights as a serial, and stops just short of the last one's bow.
 pub fn serial_after(nights: [List<Move>], seed: Int = 7) -> Run {
   var run = Run(:serial, seed)

@@ -90,11 +90,17 @@ pub fn money(corner: Corner, listener: Listener) -> Text {
   if listener.offer() > 0 { "offers {listener.offer()}p" } else { "no offer yet" }
 }
 
-// For example, "Heard beats 3 to 9, and lost interest. Gave 4p."
+// For example, "Heard beats 3 to 9, and lost interest. Gave 4p, from a purse of 12p."
 pub fn visit(corner: Corner, id: Int) -> Text {
   listener = corner.crowd[id]
   stay = beats_heard(listener) + how_it_ended(corner, listener)
-  "{stay}. {capitalized(money(corner, listener))}, from a purse of {listener.person.trade.purse}p."
+  "{stay}. {purse(corner, listener)}"
+}
+
+// For example, "Gave 6p on night 1, from a purse of 12p."
+pub fn purse(corner: Corner, listener: Listener, paid_on: Int? = none) -> Text {
+  when = if paid_on is some(night) { " on night {night}" } else { "" }
+  "{capitalized(money(corner, listener))}{when}, from a purse of {listener.person.trade.purse}p."
 }
 
 pub fn beats_heard(listener: Listener) -> Text {
@@ -112,4 +118,4 @@ pub fn how_it_ended(corner: Corner, listener: Listener) -> Text {
   if corner.format == :serial { ", and was there at the bow" } else { ", and was there at the end" }
 }
 
-pub fn capitalized(text: Str) -> Text { text[..1].upper_ascii() + text[1..] }
+fn capitalized(text: Str) -> Text { text[..1].upper_ascii() + text[1..] }

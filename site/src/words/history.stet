@@ -10,19 +10,18 @@ import ./script { Script }
 pub fn of(script: Script, run: Run, id: Int) -> List<Text> {
   corner = run.evening.corner
   listener = run.folk()[id]
-  var sentences = List<Text>(), is_expected = false, paid_on = ""
+  var sentences = List<Text>(), is_expected = false, paid_on: Int? = none
   for at, night in run.nights() {
     if night.listener_named(listener.person.name) is some(then) {
       sentences.push(visit(night, then, at + 1))
       is_expected = then.would_come_back()
-      if then.paid > 0 { paid_on = " on night {at + 1}" }
+      if then.paid > 0 { paid_on = at + 1 }
     } else if is_expected {
       sentences.push("Wasn't yet due at the bow on night {at + 1}.")
     }
   }
 
-  money = commentary.capitalized(commentary.money(corner, listener))
-  sentences.push("{money}{paid_on}, from a purse of {listener.person.trade.purse}p.")
+  sentences.push(commentary.purse(corner, listener, paid_on: paid_on))
   awaited = listener.waiting_for().map(thread => awaited_answer(script, corner, thread))
   if not awaited.is_empty() { sentences.push("Waiting for {awaited.join(", and for ")}.") }
   if run.outlook_for(listener) == :coming_back { sentences.push("Coming back tomorrow.") }

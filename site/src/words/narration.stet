@@ -23,26 +23,10 @@ const hat_lines: List<Text> = [
 // Returns what the teller has just said.
 pub fn latest(script: Script, run: Run) -> Text {
   corner = run.evening.corner
-  beats = corner.tale.beats
-  if not corner.is_over {
-    is_resuming = corner.told_tonight() == 0 and not beats.is_empty()
-    return if is_resuming {
-      "Good evening again, friends! Now, where were we?"
-    } else {
-      line(script, beats)
-    }
-  }
-
-  hanging = left_hanging(script, beats)
-  if run.has_night_to_come() and hanging is none {
-    return "There's more to tell, so you must come back tomorrow. Good night!"
-  }
-
-  if run.is_finished() and corner.format == :serial and hanging is some(names) {
-    return "As for {names}, you must make up your own minds. Good night!"
-  }
-
-  farewell(script, beats)
+  if corner.is_over { return "{farewell(script, run)} Good night!" }
+  is_resuming = corner.told_tonight() == 0 and not corner.tale.beats.is_empty()
+  if is_resuming { return "Good evening again, friends! Now, where were we?" }
+  line(script, corner.tale.beats)
 }
 
 // Returns the words for the last of these beats, which depend on what led up to it.
@@ -67,22 +51,22 @@ pub fn line(script: Script, beats: [Beat]) -> Text {
 fn in_turn(choices: [Text], turn: Size) -> Text { choices[turn % choices.size] }
 
 // The teller's last words own up to any mystery that was left hanging.
-pub fn farewell(script: Script, beats: [Beat]) -> Text {
-  if left_hanging(script, beats) is some(names) {
-    return "As for {names}, you must come back tomorrow. Good night!"
-  }
-
-  if Thread.all.any(thread => is_answered(beats, thread)) {
-    "And that's how it was, or near enough. Good night!"
-  } else {
-    "And nothing whatever happened. Good night!"
-  }
-}
-
-fn left_hanging(script: Script, beats: [Beat]) -> Text? {
+fn farewell(script: Script, run: Run) -> Text {
+  beats = run.evening.corner.tale.beats
   hanging = Thread.all.filter(thread => is_pending(beats, thread))
-  if hanging.is_empty() { return none }
-  listed(hanging.map(thread => script.mystery(thread).name))
+  names = listed(hanging.map(thread => script.mystery(thread).name))
+  ends_a_serial = run.is_finished() and run.evening.corner.format == :serial
+  if not hanging.is_empty() and ends_a_serial {
+    "As for {names}, you must make up your own minds."
+  } else if not hanging.is_empty() {
+    "As for {names}, you must come back tomorrow."
+  } else if run.has_night_to_come() {
+    "There's more to tell, so you must come back tomorrow."
+  } else if Thread.all.any(thread => is_answered(beats, thread)) {
+    "And that's how it was, or near enough."
+  } else {
+    "And nothing whatever happened."
+  }
 }
 
 // Joins these as in "a, b and c".

@@ -1,4 +1,5 @@
-import ../rules/helpers { answer, clue }
+import ../rules/helpers { after_bowing, answer, clue, evening_after, serial_after }
+import ../rules/tale { Move }
 import ./saltmarrow
 
 fn said(beats: [Beat]) -> Text { line(saltmarrow.words, beats) }
@@ -23,12 +24,26 @@ test "each clue and each depth has its own words" {
   expect said([answer(:love, 2)]).contains("a drowned man")
 }
 
+fn goodbye(run: Run) -> Text { latest(saltmarrow.words, after_bowing(run)) }
+
+const two_hanging: List<Move> = [:open(:gold), :open(:love), :open(:ghost), :resolve(:love)]
+const one_resolved: List<Move> = [:open(:love), :resolve(:love)]
+
 test "the farewell names what was left hanging" {
-  hanging: List<Beat> = [:opening(:gold), :opening(:love), :opening(:ghost), answer(:love, 0)]
-  expect farewell(saltmarrow.words, hanging)
-    == "As for the lighthouse and the miser's chest, you must come back tomorrow. Good night!"
-  expect farewell(saltmarrow.words, [:opening(:love), answer(:love, 0)]).starts_with("And that's")
-  expect farewell(saltmarrow.words, []).starts_with("And nothing")
+  as_for = "As for the lighthouse and the miser's chest, you must"
+  for run in [evening_after(two_hanging), serial_after([two_hanging])] {
+    expect goodbye(run) == "{as_for} come back tomorrow. Good night!"
+  }
+
+  expect goodbye(serial_after([two_hanging, [], []]))
+    == "{as_for} make up your own minds. Good night!"
+}
+
+test "with nothing hanging, it says whether there's more to come, or anything was told" {
+  expect goodbye(serial_after([one_resolved])).starts_with("There's more")
+  expect goodbye(serial_after([one_resolved, [], []])).starts_with("And that's")
+  expect goodbye(evening_after(one_resolved)).starts_with("And that's")
+  expect goodbye(evening_after([])).starts_with("And nothing")
 }
 
 expect listed([]) == "" and listed(["a"]) == "a" and listed(["a", "b", "c"]) == "a, b and c"
