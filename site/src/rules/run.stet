@@ -78,6 +78,14 @@ pub fn Run.has_night_to_come(self) -> Bool {
 
 pub fn Run.is_finished(self) -> Bool { @evening.corner.is_over and not @has_night_to_come() }
 
+// The tally and Count the hat cover tonight alone until a serial's last bow, and then every night.
+pub fn Run.counts_every_night(self) -> Bool { @evening.corner.format == :serial and @is_finished() }
+
+// The last of these is always tonight.
+pub fn Run.counted_nights(self) -> List<Corner> {
+  if @counts_every_night() { @nights() } else { [@evening.corner] }
+}
+
 pub fn Run.play(edit self, move: Move) -> Beat? { @evening.play(move) }
 
 pub fn Run.bow(edit self) { @evening.bow() }
@@ -155,11 +163,12 @@ fn last_seen(nights: [Corner], name: Str) -> Listener? {
   nights.last_where(night => night.listener_named(name) is not none)?.listener_named(name)
 }
 
-// Returns everyone who has ever stopped, as they were last seen, in the order that they first came.
-pub fn Run.everyone(self) -> List<Listener> {
-  nights = @nights()
+// Returns all who stopped on these nights, as last seen, in the order that they first came.
+pub fn Run.seen_on(self, nights: [Corner]) -> List<Listener> {
   @town.filter_map(person => last_seen(nights, person.name))
 }
+
+pub fn Run.everyone(self) -> List<Listener> { @seen_on(@nights()) }
 
 // Returns those who'd be due tomorrow if the teller bowed now.
 pub fn Run.returning(self) -> List<Listener> {

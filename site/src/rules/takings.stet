@@ -7,7 +7,6 @@ import ./run { Run }
 pub data Entry { name: Text, night: Int, heard: Int, pence: Int }
 pub Entry is fields.Fields
 
-// This is of tonight alone until the last bow, and then of every night.
 pub fn entries(run: Run) -> List<Entry> {
   claim result.sum(entry => entry.pence)
     == if run.is_finished() { run.hats().sum() } else { run.evening.corner.hat }
@@ -19,19 +18,19 @@ pub fn entries(run: Run) -> List<Entry> {
 
   claim result.all_distinct(entry => (entry.night, entry.name))
 
+  nights = run.counted_nights()
+  first = run.night() - nights.size + 1
   var listed = List<Entry>()
-  if run.is_finished() {
-    for at, night in run.past {
-      invariant listed.sum(entry => entry.pence) == run.past[..at].sum(earlier => earlier.hat)
-      invariant every earlier in 0..at { lists_each_gift(listed, run.past[earlier], earlier + 1) }
-      invariant listed.all_distinct(entry => (entry.night, entry.name))
-      invariant every entry in listed { entry.night <= at }
+  for at, night in nights {
+    invariant listed.sum(entry => entry.pence) == nights[..at].sum(earlier => earlier.hat)
+    invariant every earlier in 0..at { lists_each_gift(listed, nights[earlier], first + earlier) }
+    invariant listed.all_distinct(entry => (entry.night, entry.name))
+    invariant every entry in listed { entry.night < first + at }
 
-      listed.extend(entries_of(night, at + 1))
-    }
+    listed.extend(entries_of(night, first + at))
   }
 
-  listed + entries_of(run.evening.corner, run.night())
+  listed
 }
 
 fn entries_of(night: Corner, number: Int) -> List<Entry> {

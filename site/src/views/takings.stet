@@ -11,7 +11,7 @@ pub view Takings(on.close) {
 
   live rows = takings.entries(game.run)
   live pence = @rows.sum(row => row.pence)
-  live is_whole_serial = game.is_serial and game.run.is_finished()
+  live is_whole_serial = game.run.counts_every_night()
   live columns = [
     data_table.column("name", "Listener", cell_class: "wrap"),
     data_table.column("night", "Night"),

@@ -25,15 +25,10 @@ pub fn next_goal(pence: Int) -> Text {
   "Another {next.price - pence}p would have bought {next.label}."
 }
 
-// This is of tonight alone until the last bow, and then of every night.
 pub fn tally(run: Run) -> Text {
-  corner = run.evening.corner
-  (stopped, paid) = if run.is_finished() {
-    (run.everyone(), run.nights().sum(night => night.gifts.size))
-  } else {
-    (copy corner.crowd, corner.gifts.size)
-  }
-
+  nights = run.counted_nights()
+  stopped = run.seen_on(nights)
+  paid = nights.sum(night => night.gifts.size)
   muddled = stopped.count(listener => {
     remember(listener.heard).episodes.any(episode => episode.ending is :borrowed(_))
   })
