@@ -1,6 +1,6 @@
 import icons { Icon }
 import widgets/dialog
-import ./double_click
+import ./double_click { GuardedMain }
 import ./game
 import ./rules/corner { ring_size }
 import ./sound
@@ -20,22 +20,18 @@ task return_to_street {
 }
 
 view Page() {
-  <main
+  <GuardedMain
     class="game"
     class.bowed={game.corner.is_over}
     class.over={game.run.is_finished()}
     tabindex="-1"
-    on.mount={double_click.drop_second_halves()}
-    on.pointerdown={double_click.begin_press(event)}
-    on.pointerup={double_click.end_press(event)}
   >
     <header id="top">
       <h1>"For Those Just Joining Us"</h1>
       <Billing/>
       <Figures/>
       <button
-        id="sound"
-        class="ghost icon"
+        class="ghost icon {double_click.let_off}"
         aria-label="Sound"
         aria-pressed={sound.is_on}
         on.click={sound.toggle()}
@@ -53,7 +49,7 @@ view Page() {
     </div>
     <Sidebar/>
     <dialog.ConfirmDialog/>
-  </main>
+  </GuardedMain>
 }
 
 view Figures() {

@@ -1,6 +1,6 @@
 // The teller's choices: a card for each mystery, and one for the hat.
 import widgets/dialog
-import ../double_click { double_click_time }
+import ../double_click
 import ../game
 import ../rules/corner { ring_size }
 import ../rules/report
@@ -80,20 +80,14 @@ view MoveButton(verb: Str, move: Move, hint: Text?, ...button) {
     none
   }
 
-  // A key has no spot, so two quick presses of one are a single move if they're on one button.
-  action press() {
-    restart if running
-
-    game.play(move)
-    await sleep(double_click_time)
-  }
+  live guard = double_click.key_guard(on.press: game.play(move))
 
   <button
     class="choice"
     class.tossing={@forecast is some(forecast) and forecast.tossed() > 0}
     aria-description={[hint, @leaving, @afterward].filter_map(part => part).join(", ")}
     disabled={@forecast is none}
-    on.click={if event.click_count > 0 or not press.running { press() }}
+    on.click={@guard.click(event)}
     on.pointerenter={game.consider(move)}
     on.pointerleave={game.consider(none)}
     on.focus={game.consider(move)}

@@ -1,5 +1,6 @@
 // The panel beside the street.
 import widgets/tabs
+import ../double_click
 import ../game { Pane }
 import ../words/narration
 import ./guide { Guide }
@@ -7,7 +8,7 @@ import ./listeners { ListenerCard, ListenerList }
 import ./sign { Sign }
 
 pub view Sidebar() {
-  <aside id="sidebar" tabindex="-1">
+  <aside id="sidebar" class={double_click.let_off} tabindex="-1">
     <tabs.Tabs
       id="panes"
       aria-label="Beside the street"

@@ -1,6 +1,7 @@
 // Who gave what, so that the hat can be checked coin by coin.
 import extra/data_table { Query }
 import widgets/dialog
+import ../double_click
 import ../game
 import ../rules/evening { town_size }
 import ../rules/takings
@@ -31,6 +32,7 @@ pub view Takings(on.close) {
       }
     </h2>
     <data_table.Table
+      class={double_click.let_off}
       table={@table}
       label="Gifts"
       empty="Nobody gave anything."

@@ -1,5 +1,6 @@
 // The canvas, and the loop that keeps it drawn.
 import browser
+import ../double_click
 import ../game
 import ../scene/paint { Pen }
 import ../scene/picture
@@ -74,7 +75,7 @@ action tap(id: Int?) {
 // Tapping the picture is a shortcut. The sidebar's list does the same job for a keyboard.
 pub view Theater() {
   <div
-    class="theater"
+    class="theater {double_click.let_off}"
     class.tappable={@is_over_someone}
     role="presentation"
     on.pointermove={@is_over_someone = listener_under(event) is not none}
