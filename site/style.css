@@ -85,6 +85,8 @@ h1 { margin: 0; font-size: 1.55rem; font-style: italic; font-weight: 600; color:
   h1 { flex: 1; font-size: 1.15rem }
   .figures { order: 1; justify-content: space-around; width: 100% }
   .figures dd { font-size: 1.15rem }
+
+  /* This makes the street as wide as phone_street, in scene/framing.stet. */
   .theater { aspect-ratio: 1.42 }
 }
 
@@ -93,7 +95,8 @@ h1 { margin: 0; font-size: 1.55rem; font-style: italic; font-weight: 600; color:
   .game.bowed { height: auto; min-height: var(--page-height) }
   .bowed #sidebar { contain: size }
 
-  /* This is the picture's height at 1024 by 768, where the names are as small as they may be. */
+  /* This is the picture's height at 1024 by 768, where the names are as small as they may be.
+     scene/night.tests holds every window to it. */
   .bowed .theater { min-height: 339.4px }
 }
 
@@ -102,7 +105,8 @@ h1 { margin: 0; font-size: 1.55rem; font-style: italic; font-weight: 600; color:
   .game.bowed { min-height: min(100dvh, 90rem) }
 }
 
-/* Where ten names won't fit across, the windows need a tall picture (scene/night.stet). */
+/* Where ten names won't fit across, the windows need a tall picture. The canvas knows that it's tall
+   only by its shape, so see scene/framing.stet before changing these sizes. */
 @media (width <= 44rem), (52rem < width < 64rem), (width > 52rem) and (orientation: portrait) {
   .bowed .theater { min-height: 37.5rem; aspect-ratio: auto }
 }

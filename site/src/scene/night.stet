@@ -4,6 +4,7 @@ import browser
 import ../rules/evening { town_size }
 import ../rules/listener { Listener }
 import ./figure { Face, Pose }
+import ./framing
 import ./paint { Pen, at, block, brass, disc, glow, ink, line, paper, scatter, shape, tag, write }
 import ./shot { Shot }
 import ./street
@@ -12,14 +13,26 @@ const pane_height = 86.0
 const returning = "#b8f0c0"
 const walls: List<Text> = ["#4a2f4c", "#34345c", "#55383f", "#2c3e52", "#45305a"]
 
-// A narrow picture is made tall, with smaller windows and room for names that can be read.
-table Terrace | columns: Int | eaves: F64 | story_height: F64 | scale: F64 | letters: F64 {
-  wide        | 10           | 92.0       | 126.0             | 1.0        | 11.5
-  tall        | 5            | 28.0       | 74.0              | 0.5        | 9.6
+// A tall picture has smaller windows, which leave room for names that can be read.
+table Terrace | columns: Int | eaves: F64 | story_height: F64 | scale: F64 | plate: Nameplate {
+  wide        | 10           | 92.0       | 126.0             | 1.0        | :one_line
+  tall        | 5            | 28.0       | 74.0              | 0.5        | :stacked
+}
+
+table Nameplate | letters: F64 | height: F64 {
+  one_line      | 11.5         | 20.0
+  stacked       | 9.6          | 24.0
+}
+
+fn Nameplate.lines_of(self, name: Str) -> List<Str> {
+  match self {
+    :one_line => [name]
+    :stacked => name.split(' ').list()
+  }
 }
 
 fn terrace_in(shot: Shot) -> Terrace {
-  if shot.is_tall() { :tall } else { :wide }
+  if framing.is_tall(shot) { :tall } else { :wide }
 }
 
 fn window_width(shot: Shot) -> F64 {
@@ -37,7 +50,9 @@ pub fn draw(pen: Pen, shot: Shot) {
   // The sky and the roofs shrink to fit above the eaves.
   shrink = terrace.eaves / Terrace.wide.eaves
   at(pen, 0.0, 0.0, shrink, () => draw_sky(pen, shot.width / shrink))
-  house_width = column_width * if terrace == :tall { 1.0 } else { 2.0 }
+
+  // The five houses share the columns between them.
+  house_width = column_width * F64(terrace.columns / walls.size)
   for house in 0..walls.size {
     at(pen, F64(house) * house_width, terrace.eaves, shrink, () => {
       draw_house(pen, house, house_width / shrink, street.height / shrink)
@@ -102,16 +117,15 @@ fn draw_window(pen: Pen, shot: Shot, id: Int, width: F64) {
 fn draw_name_and_marks(pen: Pen, shot: Shot, id: Int, width: F64) {
   listener = shot.folk.get(id) else return
   terrace = terrace_in(shot)
-  (sill, letters) = (pane_height * terrace.scale, terrace.letters)
-  (plate, lettering) = if shot.selected == id { (paper, ink) } else { ("#1d172e", paper) }
+  (sill, letters) = (pane_height * terrace.scale, terrace.plate.letters)
+  (backing, lettering) = if shot.selected == id { (paper, ink) } else { ("#1d172e", paper) }
   plate_width = width + 10.0 * terrace.scale
   room = room_for_name(shot)
 
-  lines = lines_of(listener.person.name, terrace)
-  plate_height = if terrace == :tall { 24.0 } else { 20.0 }
-  block(pen, plate, -plate_width / 2.0, sill, plate_width, plate_height, corner: 4.0)
+  lines = terrace.plate.lines_of(listener.person.name)
+  block(pen, backing, -plate_width / 2.0, sill, plate_width, terrace.plate.height, corner: 4.0)
   for i, words in lines {
-    y = sill + plate_height / 2.0 + 1.1 * letters * (F64(i) - F64(lines.size - 1) / 2.0)
+    y = sill + terrace.plate.height / 2.0 + 1.1 * letters * (F64(i) - F64(lines.size - 1) / 2.0)
     write(pen, words, lettering, letters, 0.0, y, room: room)
   }
 
@@ -122,13 +136,9 @@ fn draw_name_and_marks(pen: Pen, shot: Shot, id: Int, width: F64) {
   }
 
   if listener.given() > 0 {
-    size = 0.9 * letters / Terrace.wide.letters
+    size = 0.9 * letters / Nameplate.one_line.letters
     at(pen, width / 2.0 - 8.0, 2.0, size, () => tag(pen, "{listener.given()}p", brass, 0.0, 0.0))
   }
-}
-
-fn lines_of(name: Str, terrace: Terrace) -> List<Str> {
-  if terrace == :tall { name.split(' ').list() } else { [name] }
 }
 
 // The one who's selected is telling their story, so their mouth moves.

@@ -101,11 +101,15 @@ test "on a phone the windows are five across, with large names, and each opens i
   }
 }
 
-// At 1024 by 768, the type of the names has always been this many pixels high.
-const least_letters = 11.5 * 339.27 / 480.0
+// This is the picture's height at 1024 by 768: the 339.4px that style.css asks for, which the
+// browser rounds down to a 64th of a pixel.
+const least_height = (339.4 * 64.0).floor() / 64.0
 
-// There, a whole name had this many pixels across, and its longest word took no more than this.
-const least_room = 80.0 * 339.27 / 480.0
+// There, the type of the names is this many pixels high.
+const least_letters = 11.5 * least_height / 480.0
+
+// A whole name has this many pixels across, and its longest word takes no more than this.
+const least_room = 80.0 * least_height / 480.0
 const longest_word = 45.0
 
 const short_serial: List<List<Move>> = [[:open(:crime), :open(:ghost)], [], []]
@@ -130,7 +134,7 @@ test "on a tablet or in a small window, a serial ends with names that can be rea
   wait(4s)
   (shot, pixels) = picture_in(tab)
   terrace = terrace_in(shot)
-  expect terrace.letters * pixels >= least_letters
+  expect terrace.plate.letters * pixels >= least_letters
 
   if height > width {
     opening = tab.bounding_box(css(".story p:first-of-type"))
@@ -157,6 +161,11 @@ test "on a tablet or in a small window, a serial ends with names that can be rea
 const window_widths = [320, 390, 704, 705, 832, 833, 900, 1000, 1023, 1024, 1120, 1121, 1280, 1920]
 const window_heights = [320, 481, 600, 768, 1000, 1194, 1400]
 
+// These are the windows that style.css's last rule names, at 16 pixels to the rem.
+fn is_styled_tall(width: Int, height: Int) -> Bool {
+  width <= 704 or 832 < width < 1024 or 832 < width <= height
+}
+
 test "after any bow, in any window, the names are as tall and as wide as at 1024 by 768"
     with test_tabs {
   set_time_limit(4m)
@@ -169,7 +178,9 @@ test "after any bow, in any window, the names are as tall and as wide as at 1024
       tab.resize(width, height)
       (shot, pixels) = picture_in(tab)
       terrace = terrace_in(shot)
-      expect terrace.letters * pixels >= least_letters
+      expect (terrace == :tall) == is_styled_tall(width, height)
+      if (width, height) == (1024, 768) { expect pixels == least_height / 480.0 }
+      expect terrace.plate.letters * pixels >= least_letters
       expect room_for_name(shot) * pixels
         >= if terrace == :tall { longest_word } else { least_room }
 
@@ -177,4 +188,21 @@ test "after any bow, in any window, the names are as tall and as wide as at 1024
       if 832 < width < height { expect tab.bounding_box(css("main")).height >= F64(height) }
     }
   }
+}
+
+test "until night falls on a phone, a tap finds whoever is drawn there in the shrunken street"
+    with test_tabs {
+  tab = open_corner()
+  tab.resize(390, 800)
+  tell(tab, six_beats[..3])
+  wait(5s)
+  bow(tab)
+
+  // Hobbs is to the teller's left. The street is 682 wide, and has been shrunk to fit across.
+  box = tab.bounding_box(css("canvas"))
+  y = 370.0 * (480.0 * box.width / box.height) / 682.0
+  expect color_at(tab, -0.125, 0.0, y) != "14122e" and color_at(tab, 0.0, 0.0, 300.0) == "14122e"
+  expect text_of(tab, ".listener h2") == "Old Kit"
+  tap_picture(tab, -0.125, y)
+  expect text_of(tab, ".listener h2") == "Hobbs"
 }

@@ -3,6 +3,7 @@ import browser
 import ./crowd
 import ./emblem
 import ./forecast
+import ./framing
 import ./hat
 import ./night
 import ./overlay
@@ -17,16 +18,12 @@ const nightfall = 2.2
 const fade_seconds = 0.5
 const dark = "#14122e"
 
-// Until then, the street keeps this width, and is shrunk to fit the top of a tall picture.
-const phone_street = 682.0
-
 pub fn draw(pen: Pen, shot: Shot) {
   if is_night(shot) {
     night.draw(pen, shot)
-  } else if shot.is_tall() {
-    shrink = shot.width / phone_street
-    at(pen, 0.0, 0.0, shrink, () => draw_corner(pen, Shot { ..shot, width: phone_street }))
-    block(pen, dark, 0.0, street.height * shrink, shot.width, street.height)
+  } else if framing.shrunken_street(shot) is some(small) {
+    at(pen, 0.0, 0.0, small.scale, () => draw_corner(pen, small.shot))
+    block(pen, dark, 0.0, street.height * small.scale, shot.width, street.height)
   } else {
     draw_corner(pen, shot)
   }
@@ -40,9 +37,8 @@ pub fn draw(pen: Pen, shot: Shot) {
 // Returns the id of the listener who's drawn at this point.
 pub fn listener_at(shot: Shot, x: F64, y: F64) -> Int? {
   if is_night(shot) { return night.listener_at(shot, x, y) }
-  if not shot.is_tall() { return reach.listener_at(shot, x, y) }
-  shrink = shot.width / phone_street
-  reach.listener_at(Shot { ..shot, width: phone_street }, x / shrink, y / shrink)
+  small = framing.shrunken_street(shot) else return reach.listener_at(shot, x, y)
+  reach.listener_at(small.shot, x / small.scale, y / small.scale)
 }
 
 fn is_night(shot: Shot) -> Bool {

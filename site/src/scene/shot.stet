@@ -37,9 +37,6 @@ pub fn Shot.area_at(self, spot: Spot, own: Area) -> Area {
   }
 }
 
-// After the bow, style.css gives the picture this shape wherever ten names won't fit across it.
-pub fn Shot.is_tall(self) -> Bool { @corner.is_over and @width < 560.0 }
-
 pub fn Shot.clock(self) -> F64 {
   if @is_still { 0.0 } else { @stage.clock }
 }
