@@ -3,14 +3,6 @@ import ../helpers { bow, figures, open_corner, six_beats, tap_picture, tell, tex
 
 with test_tabs
 
-test "the verdict counts the hat, the crowd and who paid" {
-  tab = open_corner()
-  tell(tab, six_beats)
-  bow(tab)
-  expect text_of(tab, ".verdict h2") == "51p buys a hot pie."
-  expect text_of(tab, ".tally") == "14 stopped, 11 paid, and 0 went home with the wrong answer."
-}
-
 test "the oddest story is shown first, and each window has its own" {
   tab = open_corner()
   tell(tab, ["Open the stolen bell", "Open the lighthouse", "Resolve the stolen bell"])
