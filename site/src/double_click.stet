@@ -49,13 +49,14 @@ fn drop_second_halves() {
   }, capture: true)
 }
 
-// Each move's button has one of these, and gives it all its clicks. It passes on each as
-// `on.press`, unless that's by a key and comes too soon after the last that it passed on.
-pub helper key_guard(on.press) {
-  pub fn click(event: PointerEvent) {
-    if is_by_key(event.click_count) and cool_down.running { return }
-    on.press()
+// Each move's button has one of these, and asks it about every click.
+pub helper key_guard() {
+  // It refuses only a key's, and only if that comes too soon after the last click that it allowed.
+  // It's given just the count, since filling in a whole event makes the browser lay out the page.
+  pub fn allows(click_count: Int) -> Bool {
+    if is_by_key(click_count) and cool_down.running { return false }
     cool_down()
+    true
   }
 
   action cool_down() {

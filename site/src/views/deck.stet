@@ -80,14 +80,14 @@ view MoveButton(verb: Str, move: Move, hint: Text?, ...button) {
     none
   }
 
-  live guard = double_click.key_guard(on.press: game.play(move))
+  live guard = double_click.key_guard()
 
   <button
     class="choice"
     class.tossing={@forecast is some(forecast) and forecast.tossed() > 0}
     aria-description={[hint, @leaving, @afterward].filter_map(part => part).join(", ")}
     disabled={@forecast is none}
-    on.click={@guard.click(event)}
+    on.click={if @guard.allows(event.click_count) { game.play(move) }}
     on.pointerenter={game.consider(move)}
     on.pointerleave={game.consider(none)}
     on.focus={game.consider(move)}
